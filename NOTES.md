@@ -1,0 +1,21 @@
+# Notes
+
+## Open questions
+- **Can one reel hold the same timecode twice,** as when it's used on two days? An edit can't say
+  which day it means, so entries that overlap count as the same footage. Such a reel needs a name
+  for each day.
+- **Is a range whose out point is before its in point a midnight crossing, or a slip?** Read as a
+  crossing, a swapped pair in a log would claim almost a whole day, and hide missing footage. So
+  it's a crossing only if that makes it shorter than 12 hours, and is refused otherwise. A longer
+  recording through midnight can be logged as two back-to-back entries.
+- **What if a file gives a label that drop-frame skips?** No frame has that label, so the line is
+  refused. It isn't moved to the next frame, and it's never reported as missing footage.
+
+## Rules that must always hold
+1. An edit passes only if every frame that it needs, handles included, was recorded on its reel.
+2. The report lists exactly the frames that an edit lacks: all of them, and none that was recorded.
+3. Log entries that are back to back, overlap or come in any order count as one recording.
+4. A label that drop-frame skips never looks like missing footage.
+5. A reel that runs through midnight is continuous.
+6. Both shots of a transition are checked for every frame of the blend.
+7. A line that I got wrong is pointed out. It's never skipped or guessed at.
