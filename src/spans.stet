@@ -5,6 +5,10 @@ pub data Span { start: Int, end: Int } where start < end
 
 pub fn Span.size(self) -> Int { @end - @start }
 
+pub fn Span.moved_by(self, frames: Int) -> Span {
+  Span { start: @start + frames, end: @end + frames }
+}
+
 pub spec fn Span.has(self, frame: Int) -> Bool { @start <= frame < @end }
 
 pub spec fn covers(spans: [Span], frame: Int) -> Bool {
