@@ -1,0 +1,98 @@
+// How rates, timecodes and ranges are written, in both formats and in the report.
+import ./spans { Span }
+import ./timecode { Hours, Label, Rate, Sixtieths }
+
+// What's wrong with a piece of input, in words for the person who wrote it.
+pub data Problem { message: Text }
+
+pub fn read_rate(text: Str) -> Rate {
+  if Rate.all.first_where(rate => rate.title == text) is some(found) { return found }
+  titles = Rate.all.map(rate => rate.title).join(", ")
+  fail Problem { message: "'{text}' isn't one of the rates {titles}" }
+}
+
+pub fn show_frame(rate: Rate, frame: Int) -> Text {
+  label = rate.label_of(frame)
+  clock = "{label.hours.zero_pad(2)}:{label.minutes.zero_pad(2)}:{label.seconds.zero_pad(2)}"
+  "{clock}{if rate.is_drop_frame() { ";" } else { ":" }}{label.frames.zero_pad(2)}"
+}
+
+// Parses HH:MM:SS:FF or HH:MM:SS;FF.
+fn parse_label(text: [u8]) -> Label? {
+  if text.size != 11 or text[2] != ':' or text[5] != ':' or text[8] is not ':' | ';' { return none }
+  Label {
+    hours: try Hours.of(try text[0..2].parse_digits(10)),
+    minutes: try Sixtieths.of(try text[3..5].parse_digits(10)),
+    seconds: try Sixtieths.of(try text[6..8].parse_digits(10)),
+    frames: try Sixtieths.of(try text[9..11].parse_digits(10)),
+  }
+}
+
+fn read_label(rate: Rate, text: Str) -> Label {
+  claim if succeeds { rate.has(result) }
+
+  label = parse_label(text)
+    else fail Problem { message: "'{text}' isn't a timecode, such as 23:59:59:00" }
+
+  // Counted as non-drop, the labels that drop-frame skips would look like footage.
+  if text.has(';') and not rate.is_drop_frame() {
+    fail Problem { message: "{text} is written as drop-frame, but the rate is {rate.title}" }
+  }
+
+  if label.frames >= rate.per_second {
+    fail Problem { message: "{text} doesn't exist: frames go up to {rate.per_second - 1}" }
+  }
+
+  if rate.skips(label) {
+    next = show_frame(rate, rate.frame_of(Label { ..label, frames: rate.skipped }))
+    fail Problem { message: "{text} is a label that drop-frame skips: the next frame is {next}" }
+  }
+
+  label
+}
+
+// The frames from one label up to the other, through midnight if `end` is earlier. Returns none if
+// there are no frames, or if they'd cross midnight and last 12 hours or more, since the labels were
+// then probably swapped.
+fn span_between(rate: Rate, start: Label, end: Label) -> Span? {
+  require rate.has(start), rate.has(end)
+  claim if result is some(span) {
+    rate.label_of(span.start) == start
+      and rate.label_of(span.end) == end
+      and 0 <= span.start < rate.per_day()
+      and span.size() < rate.per_day()
+  }
+
+  // Swapping a range of up to 12 hours never makes another that's accepted.
+  claim if 0 <= rate.frame_of(start) - rate.frame_of(end) <= rate.per_day() / 2 {
+    result is none
+  } else {
+    result is not none
+  }
+
+  first = rate.frame_of(start)
+  past = rate.frame_of(end)
+  if first < past { return Span { start: first, end: past } }
+
+  crossing = Span { start: first, end: past + rate.per_day() }
+  if 2 * crossing.size() < rate.per_day() { crossing } else { none }
+}
+
+// Reads an in point, and an out point that names the frame after the last.
+pub fn read_range(rate: Rate, in_point: Str, out_point: Str) -> Span {
+  claim if succeeds {
+    0 <= result.start < rate.per_day() and result.size() < rate.per_day()
+  }
+
+  start = read_label(rate, in_point)
+  end = read_label(rate, out_point)
+  if span_between(rate, start, end) is some(span) { return span }
+  if start == end {
+    fail Problem { message: "the range is empty: its out point is the frame after its last" }
+  }
+
+  fail Problem {
+    message: "{out_point} is before {in_point}: if the range does run through midnight for 12 "
+      + "hours or more, split it in two",
+  }
+}
