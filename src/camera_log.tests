@@ -1,0 +1,37 @@
+import ./rows { Mistake }
+import ./spans { Span }
+
+fn refusal(text: Str) -> Text {
+  _ = parse(text) catch mistake { return "{mistake.line else 0}: {mistake.message}" }
+  "accepted"
+}
+
+test "a log is read with any line ending, comments, blank lines and a byte-order mark" {
+  lines = [
+    "\u{feff}rate 25  # day 1",
+    "",
+    "A#1\t00:00:01:00  00:00:02:00 #take 1",
+    "rate 25",
+    "  B 00:00:00:00 00:00:00:01",
+  ]
+  expect parse(lines.join(each("\n", "\r\n", "\r"))) == CameraLog {
+    rate: :whole_25,
+    recordings: [
+      Recording { reel: "A#1", span: Span { start: 25, end: 50 } },
+      Recording { reel: "B", span: Span { start: 0, end: 1 } },
+    ],
+  }
+}
+
+test "a file needs one rate, before its rows" {
+  expect parse("# nothing\n") fails Mistake { line: none, message: "the file is empty" }
+  expect refusal("A 00:00:01:00 00:00:02:00") == "1: expected the rate first, as in 'rate 29.97df'"
+  expect refusal("rate 29.97 df") == "1: expected one rate, as in 'rate 29.97df'"
+  expect refusal("rate 24\r\n\r\nrate 25") == "3: a file has one rate, and this one's is 24"
+}
+
+test "a bad row is refused, with its line" {
+  expect refusal("rate 25\nA 00:00:01:00") == "2: expected REEL IN OUT"
+  expect refusal("rate 25\nA 00:00:01:00 00:00:02:00 good") == "2: expected REEL IN OUT"
+  expect refusal("rate 25\n\nA 00:00:01:00 x") == "3: 'x' isn't a timecode, such as 23:59:59:00"
+}
