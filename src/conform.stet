@@ -1,16 +1,36 @@
 // Decides what each edit lacks.
 import ./camera_log { CameraLog }
-import ./edit_list { Edit, EditList }
+import ./edit_list { Edit, EditList, closing }
 import ./footage { Footage, Recording, was_recorded }
 import ./spans { Span, covers }
 import ./timecode { Rate }
 
 // The frames that one edit needs and that weren't recorded.
-pub data Verdict { is_reel_logged: Bool, shot: List<Span> }
+pub data Verdict {
+  is_reel_logged: Bool,
+  head_handle: List<Span>,
+  shot: List<Span>,
+  tail_handle: List<Span>,
+}
 
-pub fn Verdict.passes(self) -> Bool { @shot.is_empty() }
+pub fn Verdict.passes(self) -> Bool {
+  claim result == not any frame: Int { @lacks(frame) }
 
-spec fn Verdict.lacks(self, frame: Int) -> Bool { covers(@shot, frame) }
+  prove every gap in @head_handle { @lacks(gap.start) }
+  prove every gap in @shot { @lacks(gap.start) }
+  prove every gap in @tail_handle { @lacks(gap.start) }
+  @head_handle.is_empty() and @shot.is_empty() and @tail_handle.is_empty()
+}
+
+spec fn Verdict.lacks(self, frame: Int) -> Bool {
+  covers(@head_handle, frame) or covers(@shot, frame) or covers(@tail_handle, frame)
+}
+
+// An edit needs its shot, and a handle for the transition at each end.
+spec fn needs(edits: [Edit], at: Int, frame: Int) -> Bool {
+  tail = if at + 1 < edits.size { edits[at + 1].opening.after_cut } else { 0 }
+  edits[at].shot.start - edits[at].opening.before_cut <= frame < edits[at].shot.end + tail
+}
 
 // The log at this position has a reel that the list uses, but counts its frames differently.
 pub data WrongRate { log: Int, reel: Text }
@@ -21,8 +41,25 @@ spec fn is_logged(logs: [CameraLog], rate: Rate, reel: Str, frame: Int) -> Bool 
   }
 }
 
+spec fn can_blend(logs: [CameraLog], rate: Rate, outgoing: Edit, incoming: Edit) -> Bool {
+  every offset in -incoming.opening.before_cut..incoming.opening.after_cut {
+    is_logged(logs, rate, outgoing.reel, outgoing.shot.end + offset)
+      and is_logged(logs, rate, incoming.reel, incoming.shot.start + offset)
+  }
+}
+
+spec fn has_wrong_rate(list: EditList, logs: [CameraLog]) -> Bool {
+  any log in logs {
+    log.rate != list.rate and any recording in log.recordings {
+      any item in list.edits { item.reel == recording.reel }
+    }
+  }
+}
+
 // Logs at other rates are fine, as long as the list uses none of their reels.
 fn find_wrong_rate(list: EditList, logs: [CameraLog]) -> WrongRate? {
+  claim (result is not none) == has_wrong_rate(list, logs)
+
   used = Set.of(list.edits.map(item => item.reel))
   for at, log in logs {
     if log.rate == list.rate { continue }
@@ -52,29 +89,50 @@ fn footage_at(rate: Rate, logs: [CameraLog]) -> Footage {
   Footage.of(rate, recordings)
 }
 
-fn judge(item: Edit, recorded: Footage) -> Verdict {
+// A cut's handles are empty, which a Span can't be.
+fn missing_between(recorded: Footage, reel: Str, start: Int, end: Int) -> List<Span> {
+  if start == end { [] } else { recorded.missing(reel, Span { start, end }) }
+}
+
+fn judge(edits: [Edit], at: Int, recorded: Footage) -> Verdict {
+  require 0 <= at < edits.size
   claim every frame: Int {
-    result.lacks(frame) == (item.shot.has(frame) and not recorded.has(item.reel, frame))
+    result.lacks(frame) == (needs(edits, at, frame) and not recorded.has(edits[at].reel, frame))
   }
 
+  item = edits[at]
+  first = item.shot.start - item.opening.before_cut
+  past = item.shot.end + closing(edits, at).after_cut
   Verdict {
     is_reel_logged: recorded.has_reel(item.reel),
-    shot: recorded.missing(item.reel, item.shot),
+    head_handle: missing_between(recorded, item.reel, first, item.shot.start),
+    shot: missing_between(recorded, item.reel, item.shot.start, item.shot.end),
+    tail_handle: missing_between(recorded, item.reel, item.shot.end, past),
   }
 }
 
 // Returns a verdict for each edit, in order.
 pub fn check(list: EditList, logs: [CameraLog]) -> List<Verdict> {
+  claim fails == has_wrong_rate(list, logs)
   claim if succeeds {
     result.size == list.edits.size and every at, item in list.edits {
       every frame: Int {
         result[at].lacks(frame)
-          == (item.shot.has(frame) and not is_logged(logs, list.rate, item.reel, frame))
+          == (needs(list.edits, at, frame) and not is_logged(logs, list.rate, item.reel, frame))
+      }
+    }
+  }
+
+  // If two neighbors pass, neither picture is missing at any moment of the blend between them.
+  claim if succeeds {
+    every at in 1..list.edits.size {
+      if result[at - 1].passes() and result[at].passes() {
+        can_blend(logs, list.rate, list.edits[at - 1], list.edits[at])
       }
     }
   }
 
   if find_wrong_rate(list, logs) is some(wrong) { fail wrong }
   recorded = footage_at(list.rate, logs)
-  list.edits.map(item => judge(item, recorded))
+  List.filled_by(list.edits.size, at => judge(list.edits, at, recorded))
 }

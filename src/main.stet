@@ -17,8 +17,8 @@ const exit_lost_output: u8 = 3
 // Checks an edit decision list against camera logs, and reports the footage that each edit lacks.
 // Exits with 0 if nothing is missing, 1 if something is, and 2 if the input can't be checked.
 data Options {
-  list: cli.File,  // a line such as "rate 29.97df", then EDIT REEL IN OUT on each line
-  logs: LogFiles,  // a rate line, then REEL IN OUT on each line
+  list: cli.File,  // "rate 29.97df" or the like, then rows of EDIT REEL IN OUT [dissolve FRAMES]
+  logs: LogFiles,  // a rate line, then rows of REEL IN OUT
 }
 
 type LogFiles = List<cli.File> where it.size > 0

@@ -51,6 +51,34 @@ test "the report gives each range that each edit lacks" with scenarios {
   })
 }
 
+test "a dissolve needs handles on both shots, over midnight and skipped labels" with scenarios {
+  list = """
+    rate 29.97df
+    001 A 00:00:50;00 00:00:59;25
+    002 B 00:00:00;04 00:00:05;00 dissolve 20
+    """
+  short = """
+    rate 29.97df
+    A 00:00:50;00 00:01:00;06
+    B 23:59:59;25 00:00:05;00
+    """
+  stdout = """
+    Edit 001 (line 2) on reel A lacks:
+      00:01:00;06 00:01:00;07  1 frame of the tail handle
+
+    Edit 002 (line 3) on reel B lacks:
+      23:59:59;24 23:59:59;25  1 frame of the head handle
+
+    FAILED: footage is missing from 2 of 2 edits.
+
+    """
+  enough = "{short}\nA 00:01:00;06 00:01:00;07\nB 23:59:59;24 23:59:59;25"
+  with_tool(() => {
+    expect run_on(list, short) == CommandResult { exit_code: 1, stdout }
+    expect run_on(list, enough).exit_code == 0
+  })
+}
+
 test "a name can't send escapes to the terminal" with scenarios {
   with_tool(() => {
     name = "\u{1b}[2J"

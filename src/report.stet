@@ -30,7 +30,9 @@ pub fn write(list: EditList, verdicts: [Verdict]) -> Text {
   for at, verdict in verdicts {
     if verdict.passes() { continue }
     text.add("{heading(list.edits[at], verdict)}\n")
+    text.add(gap_lines(list.rate, verdict.head_handle, "head handle"))
     text.add(gap_lines(list.rate, verdict.shot, "shot"))
+    text.add(gap_lines(list.rate, verdict.tail_handle, "tail handle"))
     text.add("\n")
   }
 
