@@ -19,3 +19,15 @@
 5. A reel that runs through midnight is continuous.
 6. Both shots of a transition are checked for every frame of the blend.
 7. A line that I got wrong is pointed out. It's never skipped or guessed at.
+
+## Other rules
+- Reel names match exactly, including case. Edit names are only shown, and may repeat.
+- A run stops at the first mistake that it finds, and then prints no report.
+- A list with no edits is refused, and so is a range with no frames, or a blend into the first edit.
+  A log with a rate and no rows is fine.
+- `;` in a timecode is refused unless the rate is drop-frame.
+- A file has one rate. Its rate line may be repeated, so that logs can be joined end to end.
+- A log at another rate is still read for mistakes, but is otherwise ignored if the list uses none
+  of its reels.
+- Lines may end in LF, CR LF or CR.
+- A gap that runs from a handle into the shot is reported as two ranges, one for each.
