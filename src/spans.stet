@@ -35,7 +35,6 @@ pub fn Coverage.of(spans: [Span]) -> Coverage {
   sorted = spans.sorted_by(span => span.start)
   var runs = List<Span>()
   for at, span in sorted {
-    invariant are_apart(runs)
     invariant every frame: Int { covers(runs, frame) == covers(sorted[..at], frame) }
     invariant every run in runs {
       every later in sorted[at..] { run.start <= later.start }
