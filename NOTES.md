@@ -4,10 +4,11 @@
 - **Can one reel hold the same timecode twice,** as when it's used on two days? An edit can't say
   which day it means, so entries that overlap count as the same footage. Such a reel needs a name
   for each day.
-- **Is a range whose out point is before its in point a midnight crossing, or a slip?** Read as a
-  crossing, a swapped pair in a log would claim almost a whole day, and hide missing footage. So
-  it's a crossing only if that makes it shorter than 12 hours, and is refused otherwise. A longer
-  recording through midnight can be logged as two back-to-back entries.
+- **Is a range a long one, or a short one whose points were swapped?** Timecode wraps, so any two
+  points make a range in either order, and a swapped pair in a log would claim almost a whole day
+  and hide missing footage. So a range has to be shorter than 12 hours, whether or not it crosses
+  midnight. A longer recording can be logged as back-to-back entries. One of more than 12 hours
+  that's also swapped can't be told from a short one.
 - **What if a file gives a label that drop-frame skips?** No frame has that label, so the line is
   refused. It isn't moved to the next frame, and it's never reported as missing footage.
 

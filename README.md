@@ -50,8 +50,9 @@ A log has a row of `REEL IN OUT` for each recording, in any order. A reel may be
 - **Timecodes** are `HH:MM:SS:FF`. Drop-frame may also be written `HH:MM:SS;FF`.
 - **OUT is the frame after the last,** in lists, logs and the report. So entries are back to back
   when one's OUT is the other's IN.
-- **An OUT before its IN** runs through midnight. If that would last 12 hours or more, the two were
-  probably swapped, and the row is refused.
+- **An OUT before its IN** runs through midnight.
+- **A range lasts less than 12 hours.** Otherwise IN and OUT were probably swapped, and the row is
+  refused. Log a longer recording as back-to-back entries.
 
 ## Transitions and handles
 

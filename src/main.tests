@@ -103,6 +103,16 @@ test "input that can't be checked exits with 2, and says where" with scenarios {
   })
 }
 
+test "a swapped recording through midnight doesn't stand for the rest of the day" with scenarios {
+  with_tool(() => {
+    expect run_on("rate 25\n1 A 12:00:00:00 12:00:01:00", "rate 25\nA 00:03:00:00 23:58:00:00")
+      == refused(
+        "day.log:2: the range lasts 12 hours or more: if 00:03:00:00 and 23:58:00:00 aren't "
+          + "swapped, split it in two"
+      )
+  })
+}
+
 test "a report that's lost exits with 3" with scenarios {
   with_tool(() => {
     _ = run_on(one_edit, one_recording)

@@ -52,36 +52,39 @@ fn read_label(rate: Rate, text: Str) -> Label {
 }
 
 // The frames from one label up to the other, through midnight if `end` is earlier. Returns none if
-// there are no frames, or if they'd cross midnight and last 12 hours or more, since the labels were
-// then probably swapped.
+// there are no frames, or if they'd last 12 hours or more, since the labels were then probably
+// swapped.
 fn span_between(rate: Rate, start: Label, end: Label) -> Span? {
   require rate.has(start), rate.has(end)
   claim if result is some(span) {
     rate.label_of(span.start) == start
       and rate.label_of(span.end) == end
       and 0 <= span.start < rate.per_day()
-      and span.size() < rate.per_day()
+      and 2 * span.size() < rate.per_day()
   }
 
-  // Swapping a range of up to 12 hours never makes another that's accepted.
-  claim if 0 <= rate.frame_of(start) - rate.frame_of(end) <= rate.per_day() / 2 {
-    result is none
-  } else {
-    result is not none
-  }
+  claim (result is not none)
+    == (0
+      < 2 * (rate.frame_of(end) - rate.frame_of(start)).floor_mod(rate.per_day())
+      < rate.per_day())
 
   first = rate.frame_of(start)
   past = rate.frame_of(end)
-  if first < past { return Span { start: first, end: past } }
+  span = Span { start: first, end: if first < past { past } else { past + rate.per_day() } }
+  if 2 * span.size() < rate.per_day() { span } else { none }
+}
 
-  crossing = Span { start: first, end: past + rate.per_day() }
-  if 2 * crossing.size() < rate.per_day() { crossing } else { none }
+// A recording of up to 12 hours, at any time of day, is refused if its two points are swapped. It
+// would otherwise stand for the rest of the day, which wasn't recorded.
+pub proof fn a_swapped_range_is_refused(rate: Rate, recorded: Span) {
+  require 2 * recorded.size() <= rate.per_day()
+  claim span_between(rate, rate.label_of(recorded.end), rate.label_of(recorded.start)) is none
 }
 
 // Reads an in point, and an out point that names the frame after the last.
 pub fn read_range(rate: Rate, in_point: Str, out_point: Str) -> Span {
   claim if succeeds {
-    0 <= result.start < rate.per_day() and result.size() < rate.per_day()
+    0 <= result.start < rate.per_day() and 2 * result.size() < rate.per_day()
   }
 
   start = read_label(rate, in_point)
@@ -89,6 +92,13 @@ pub fn read_range(rate: Rate, in_point: Str, out_point: Str) -> Span {
   if span_between(rate, start, end) is some(span) { return span }
   if start == end {
     fail Problem { message: "the range is empty: its out point is the frame after its last" }
+  }
+
+  if rate.frame_of(start) < rate.frame_of(end) {
+    fail Problem {
+      message: "the range lasts 12 hours or more: if {in_point} and {out_point} aren't swapped, "
+        + "split it in two",
+    }
   }
 
   fail Problem {

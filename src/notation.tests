@@ -33,6 +33,12 @@ test "a range that's empty or looks swapped is refused" {
   expect refusal(:whole_25, "18:00:00:00", "06:00:00:00").starts_with("06:00:00:00 is before")
 }
 
+test "a range through midnight is refused if it's swapped, like any other of 12 hours" {
+  expect refusal(:whole_25, "00:03:00:00", "23:58:00:00").starts_with("the range lasts 12 hours")
+  expect refusal(:whole_25, "06:00:00:00", "18:00:00:00").starts_with("the range lasts 12 hours")
+  expect read_range(:whole_25, "06:00:00:00", "17:59:59:24").size() == 12 * 90_000 - 1
+}
+
 test "a label that no frame has is refused" {
   expect refusal(:drop_30, "00:00:00;00", "00:01:00;01")
     == "00:01:00;01 is a label that drop-frame skips: the next frame is 00:01:00;02"

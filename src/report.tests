@@ -183,7 +183,7 @@ fn damaged(text: Str, position: u16, new_byte: u8?) -> Text {
 
 test "damaged input is reported on or refused" (in_list: Bool, position: u16, new_byte: u8?) {
   var list = "rate 29.97df # x\n1 A 23:59:59;00 00:01:00;02\n2 B 00:00:00;00 00:10:00;00 wipe 9 end"
-  var log = "rate 29.97df\r\nA 23:00:00;00 00:00:00;00\r\nB 00:00:00;00 23:59:59;29\r\n"
+  var log = "rate 29.97df\r\nA 23:00:00;00 00:00:00;00\r\nB 00:00:00;00 11:59:59;29\r\n"
   if in_list {
     list = damaged(list, position, new_byte)
   } else {
@@ -196,13 +196,27 @@ test "damaged input is reported on or refused" (in_list: Bool, position: u16, ne
   )
 }
 
-test "a shot and a handle may each last almost a day" {
+test "a shot and both of its handles may each last almost 12 hours" {
   list = """
     rate 60
-    1 A 00:00:00:00 23:59:59:59
-    2 B 00:00:00:00 00:00:00:01 dissolve 5183999 end
+    1 A 00:00:00:00 11:59:59:59
+    2 B 00:00:00:00 11:59:59:59 dissolve 2591999 end
+    3 A 12:00:00:00 23:59:59:59 dissolve 2591999 start
     """
-  expect report_for(list, ["rate 60\nA 00:00:00:00 23:59:59:59\nB 00:00:00:00 23:59:59:59"])
-    == "Edit 2 (line 3) on reel B lacks:\n  23:59:59:59 00:00:00:00  1 frame of the head handle\n\n"
-      + "FAILED: footage is missing from 1 of 2 edits.\n"
+  log = """
+    rate 60
+    A 00:00:00:00 11:59:59:59
+    A 12:00:00:00 23:59:59:59
+    B 00:00:00:00 08:00:00:00
+    B 08:00:00:00 16:00:00:00
+    B 16:00:00:00 23:59:59:57
+    """
+  expect report_for(list, [log]) == """
+    Edit 2 (line 3) on reel B lacks:
+      23:59:59:57 00:00:00:00  3 frames of the head handle
+      23:59:59:57 23:59:59:58  1 frame of the tail handle
+
+    FAILED: footage is missing from 1 of 3 edits.
+
+    """
 }
