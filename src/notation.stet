@@ -6,12 +6,51 @@ import ./timecode { Hours, Label, Rate, Sixtieths }
 pub data Problem { message: Text }
 
 pub fn read_rate(text: Str) -> Rate {
+  claim if succeeds { text == result.title }
+  claim every rate: Rate {
+    if text == rate.title { succeeds and result == rate }
+  }
+
   if Rate.all.first_where(rate => rate.title == text) is some(found) { return found }
   titles = Rate.all.map(rate => rate.title).join(", ")
   fail Problem { message: "'{text}' isn't one of the rates {titles}" }
 }
 
+spec fn has_two_digits(text: [u8], at: Int, number: Int) -> Bool {
+  text.get(at) is some(tens)
+    and Int(tens) == Int('0') + number / 10
+    and text.get(at + 1) is some(ones)
+    and Int(ones) == Int('0') + number % 10
+}
+
+// The text is the label as HH:MM:SS:FF, or as HH:MM:SS;FF if that's allowed.
+spec fn spells(text: [u8], label: Label, allows_semicolon: Bool) -> Bool {
+  text.size == 11
+    and has_two_digits(text, 0, label.hours)
+    and text[2] == ':'
+    and has_two_digits(text, 3, label.minutes)
+    and text[5] == ':'
+    and has_two_digits(text, 6, label.seconds)
+    and (text[8] == ':' or (text[8] == ';' and allows_semicolon))
+    and has_two_digits(text, 9, label.frames)
+}
+
+// The text is the timecode that a camera shows at this frame, on whichever day.
+pub spec fn names_frame(text: [u8], rate: Rate, frame: Int) -> Bool {
+  spells(text, rate.label_of(frame), rate.skipped > 0)
+}
+
+// The span starts on the first day, lasts under 12 hours, and has these two timecodes at its ends.
+pub spec fn names_range(in_point: [u8], out_point: [u8], rate: Rate, span: Span) -> Bool {
+  0 <= span.start < rate.per_day()
+    and 2 * (span.end - span.start) < rate.per_day()
+    and names_frame(in_point, rate, span.start)
+    and names_frame(out_point, rate, span.end)
+}
+
 pub fn show_frame(rate: Rate, frame: Int) -> Text {
+  claim names_frame(result, rate, frame)
+
   label = rate.label_of(frame)
   clock = "{label.hours.zero_pad(2)}:{label.minutes.zero_pad(2)}:{label.seconds.zero_pad(2)}"
   "{clock}{if rate.is_drop_frame() { ";" } else { ":" }}{label.frames.zero_pad(2)}"
@@ -19,6 +58,11 @@ pub fn show_frame(rate: Rate, frame: Int) -> Text {
 
 // Parses HH:MM:SS:FF or HH:MM:SS;FF.
 fn parse_label(text: [u8]) -> Label? {
+  claim if result is some(label) { spells(text, label, true) }
+  claim every label: Label {
+    if spells(text, label, true) { result == label }
+  }
+
   if text.size != 11 or text[2] != ':' or text[5] != ':' or text[8] is not ':' | ';' { return none }
   Label {
     hours: try Hours.of(try text[0..2].parse_digits(10)),
@@ -29,7 +73,10 @@ fn parse_label(text: [u8]) -> Label? {
 }
 
 fn read_label(rate: Rate, text: Str) -> Label {
-  claim if succeeds { rate.has(result) }
+  claim if succeeds { rate.has(result) and spells(text, result, rate.skipped > 0) }
+  claim every label: Label {
+    if rate.has(label) and spells(text, label, rate.skipped > 0) { succeeds and result == label }
+  }
 
   label = parse_label(text)
     else fail Problem { message: "'{text}' isn't a timecode, such as 23:59:59:00" }
@@ -83,8 +130,9 @@ pub proof fn a_swapped_range_is_refused(rate: Rate, recorded: Span) {
 
 // Reads an in point, and an out point that names the frame after the last.
 pub fn read_range(rate: Rate, in_point: Str, out_point: Str) -> Span {
-  claim if succeeds {
-    0 <= result.start < rate.per_day() and 2 * result.size() < rate.per_day()
+  claim if succeeds { names_range(in_point, out_point, rate, result) }
+  claim every span: Span {
+    if names_range(in_point, out_point, rate, span) { succeeds and result == span }
   }
 
   start = read_label(rate, in_point)
