@@ -1,8 +1,8 @@
 // Decides what each edit lacks.
 import ./camera_log { CameraLog }
 import ./edit_list { Edit, EditList, closing }
-import ./footage { Footage, Recording, was_recorded }
-import ./spans { Span, covers }
+import ./footage { Footage, Recording, mentions, was_recorded }
+import ./spans { Span, are_apart, covers }
 import ./timecode { Rate }
 
 // The frames that one edit needs and that weren't recorded.
@@ -32,6 +32,22 @@ spec fn needs(edits: [Edit], at: Int, frame: Int) -> Bool {
   edits[at].shot.start - edits[at].opening.before_cut <= frame < edits[at].shot.end + tail
 }
 
+// Each gap is filed under the part that it lies in. A part's gaps are in order, and never touch.
+spec fn Verdict.is_filed_around(self, shot: Span) -> Bool {
+  (every frame: Int {
+    if covers(@head_handle, frame) { frame < shot.start }
+  })
+    and (every frame: Int {
+      if covers(@shot, frame) { shot.has(frame) }
+    })
+    and (every frame: Int {
+      if covers(@tail_handle, frame) { frame >= shot.end }
+    })
+    and are_apart(@head_handle)
+    and are_apart(@shot)
+    and are_apart(@tail_handle)
+}
+
 // The log at this position has a reel that the list uses, but counts its frames differently.
 pub data WrongRate { log: Int, reel: Text }
 
@@ -56,9 +72,17 @@ spec fn has_wrong_rate(list: EditList, logs: [CameraLog]) -> Bool {
   }
 }
 
+spec fn WrongRate.is_true_of(self, list: EditList, logs: [CameraLog]) -> Bool {
+  logs.get(@log) is some(log)
+    and log.rate != list.rate
+    and mentions(log.recordings, @reel)
+    and any item in list.edits { item.reel == @reel }
+}
+
 // Logs at other rates are fine, as long as the list uses none of their reels.
 fn find_wrong_rate(list: EditList, logs: [CameraLog]) -> WrongRate? {
   claim (result is not none) == has_wrong_rate(list, logs)
+  claim if result is some(wrong) { wrong.is_true_of(list, logs) }
 
   used = Set.of(list.edits.map(item => item.reel))
   for at, log in logs {
@@ -77,10 +101,19 @@ fn footage_at(rate: Rate, logs: [CameraLog]) -> Footage {
     result.has(reel, frame) == is_logged(logs, rate, reel, frame)
   }
 
+  claim every reel: Text {
+    result.has_reel(reel) == any log in logs { log.rate == rate and mentions(log.recordings, reel) }
+  }
+
   var recordings = List<Recording>()
   for at, log in logs {
     invariant every reel: Text, frame: Int {
       was_recorded(rate, recordings, reel, frame) == is_logged(logs[..at], rate, reel, frame)
+    }
+
+    invariant every reel: Text {
+      mentions(recordings, reel)
+        == any done in logs[..at] { done.rate == rate and mentions(done.recordings, reel) }
     }
 
     if log.rate == rate { recordings.extend(log.recordings) }
@@ -100,6 +133,9 @@ fn judge(edits: [Edit], at: Int, recorded: Footage) -> Verdict {
     result.lacks(frame) == (needs(edits, at, frame) and not recorded.has(edits[at].reel, frame))
   }
 
+  claim result.is_filed_around(edits[at].shot)
+  claim result.is_reel_logged == recorded.has_reel(edits[at].reel)
+
   item = edits[at]
   first = item.shot.start - item.opening.before_cut
   past = item.shot.end + closing(edits, at).after_cut
@@ -114,12 +150,24 @@ fn judge(edits: [Edit], at: Int, recorded: Footage) -> Verdict {
 // Returns a verdict for each edit, in order.
 pub fn check(list: EditList, logs: [CameraLog]) -> List<Verdict> {
   claim fails == has_wrong_rate(list, logs)
+  claim if fails wrong { wrong.is_true_of(list, logs) }
   claim if succeeds {
     result.size == list.edits.size and every at, item in list.edits {
       every frame: Int {
         result[at].lacks(frame)
           == (needs(list.edits, at, frame) and not is_logged(logs, list.rate, item.reel, frame))
       }
+    }
+  }
+
+  claim if succeeds {
+    every at, item in list.edits { result[at].is_filed_around(item.shot) }
+  }
+
+  // A reel is said to be in no log only if no log has a row for it, at any rate.
+  claim if succeeds {
+    every at, item in list.edits {
+      result[at].is_reel_logged == any log in logs { mentions(log.recordings, item.reel) }
     }
   }
 

@@ -16,6 +16,10 @@ pub spec fn was_recorded(rate: Rate, recordings: [Recording], reel: Str, frame: 
   }
 }
 
+pub spec fn mentions(recordings: [Recording], reel: Str) -> Bool {
+  any recording in recordings { recording.reel == reel }
+}
+
 // Moves a span by whole days, so that it starts on the first.
 fn on_first_day(rate: Rate, span: Span) -> Span {
   start = span.start.floor_mod(rate.per_day())
@@ -54,8 +58,11 @@ pub fn Footage.of(rate: Rate, recordings: [Recording]) -> Footage {
     result.has(reel, frame) == was_recorded(rate, recordings, reel, frame)
   }
 
+  claim every reel: Text { result.has_reel(reel) == mentions(recordings, reel) }
+
   var repeats = Map<Text, List<Span>>()
   for at, recording in recordings {
+    invariant every reel: Text { repeats.has(reel) == mentions(recordings[..at], reel) }
     invariant every reel: Text {
       every frame in 0..2 * rate.per_day() {
         (repeats.get(reel) is some(spans) and covers(spans, frame))
