@@ -40,8 +40,27 @@ fn read_alignment(word: Str) -> Alignment {
   Alignment.from_name(word) else fail Problem { message: "'{word}' isn't center, start or end" }
 }
 
+// The words ask for this transition, as the table in README.md has it.
+pub spec fn names_transition(words: [List<u8>], named: Transition) -> Bool {
+  length = named.before_cut + named.after_cut
+  if words.size == 0 or (words.size == 1 and words[0] == "cut") { return length == 0 }
+  is_blend = 2 <= words.size <= 3
+    and (words[0] == "dissolve" or words[0] == "wipe")
+    and words[1].parse_digits(10) is some(written)
+    and written == length
+    and 0 < length <= 1 << 56
+  if not is_blend { return false }
+  if words.size == 2 or words[2] == "center" { return 0 <= named.after_cut - named.before_cut <= 1 }
+  (words[2] == "start" and named.before_cut == 0) or (words[2] == "end" and named.after_cut == 0)
+}
+
 // Reads the words after an edit's out point. A wipe needs the same frames as a dissolve.
 pub fn parse(words: [Str]) -> Transition {
+  claim if succeeds { names_transition(words, result) }
+  claim every named: Transition {
+    if names_transition(words, named) { succeeds and result == named }
+  }
+
   match words {
     [] | ["cut"] => cut
     ["dissolve" | "wipe", frames] => blend(read_frames(frames), :center)
