@@ -50,7 +50,6 @@ fn EditList.new(rate: Rate, take edits: List<Edit>) -> EditList {
 }
 
 pub fn parse(text: Str) -> EditList {
-  var edits = List<Edit>()
-  rate = rows.read_each(text, row => edits.push(read_edit(row)))
-  EditList(rate, edits)
+  contents = rows.read_all(text, row => read_edit(row))
+  EditList(contents.rate, contents.items)
 }
