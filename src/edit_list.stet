@@ -1,15 +1,53 @@
 // Reads an edit decision list, whose rows are `EDIT REEL IN OUT [TRANSITION]`.
-import ./notation { Problem }
-import ./rows { Mistake, Row }
+import ./notation { Problem, names_range }
+import ./rows {
+  Mistake, Row, has_one_rate, is_blank, is_row, lines_of, opens_with, row_indexes, states_rate,
+  words_of,
+}
 import ./spans { Span }
 import ./timecode { Rate }
-import ./transition { Transition }
+import ./transition { Transition, names_transition }
 
 // `opening` is the transition into this shot from the one before.
 pub data Edit { name: Text, line: Int, reel: Text, shot: Span, opening: Transition }
 
 pub type EditList { pub readonly rate: Rate, pub readonly edits: List<Edit> }
-  claim every at in 0..@edits.size { blended_frames(@edits, at) <= @edits[at].shot.size() }
+  claim @edits.size > 0
+  claim every at in 0..@edits.size { has_room(@edits, at) }
+
+// The shot is long enough for the transitions at its two ends, and the first has none into it.
+spec fn has_room(edits: [Edit], at: Int) -> Bool {
+  item = edits[at]
+  blended_out = if at + 1 < edits.size { edits[at + 1].opening.before_cut } else { 0 }
+  item.opening.after_cut + blended_out <= item.shot.end - item.shot.start
+    and (at > 0 or item.opening.before_cut + item.opening.after_cut == 0)
+}
+
+spec fn names_edit(words: [List<u8>], rate: Rate, item: Edit) -> Bool {
+  words.size >= 4
+    and words[0] == item.name
+    and words[1] == item.reel
+    and names_range(words[2], words[3], rate, item.shot)
+    and names_transition(words[4..], item.opening)
+}
+
+// The text has this rate, and its rows, in order, name these edits and no others.
+pub spec fn lists(text: [u8], rate: Rate, edits: [Edit]) -> Bool {
+  lines = lines_of(text)
+  has_one_rate(lines, rate)
+    and edits.size == row_indexes(lines).size
+    and every at, index in row_indexes(lines) {
+      edits[at].line == index + 1 and names_edit(words_of(lines[index]), rate, edits[at])
+    }
+}
+
+spec fn is_sound(line: [u8], rate: Rate) -> Bool {
+  if is_row(line) {
+    any item: Edit { names_edit(words_of(line), rate, item) }
+  } else {
+    is_blank(line) or states_rate(line, rate)
+  }
+}
 
 // The transition out of the shot at this position.
 pub fn closing(edits: [Edit], at: Int) -> Transition {
@@ -22,6 +60,16 @@ fn blended_frames(edits: [Edit], at: Int) -> Int {
 }
 
 fn read_edit(row: Row) -> Edit {
+  claim if succeeds {
+    names_edit(row.words, row.rate, result) and result.line == row.line
+  }
+
+  claim every item: Edit {
+    if names_edit(row.words, row.rate, item) {
+      succeeds and result == Edit { ..item, line: row.line }
+    }
+  }
+
   [name, reel, in_point, out_point, ..] = row.words
     else fail Problem { message: "expected EDIT REEL IN OUT, and then any transition" }
 
@@ -30,6 +78,12 @@ fn read_edit(row: Row) -> Edit {
 }
 
 fn EditList.new(rate: Rate, take edits: List<Edit>) -> EditList {
+  claim if succeeds { result.rate == rate and result.edits == old edits }
+  claim if fails mistake {
+    (old edits).size == 0
+      or any at, item in old edits { mistake.line == item.line and not has_room(old edits, at) }
+  }
+
   // A list that was exported empty mustn't pass.
   first = edits.first() else fail Mistake { line: none, message: "the list has no edits" }
   if first.opening != transition.cut {
@@ -49,7 +103,29 @@ fn EditList.new(rate: Rate, take edits: List<Edit>) -> EditList {
   EditList { rate, edits }
 }
 
+fn read_edits(text: Str) -> rows.Contents<Edit> {
+  claim if succeeds { lists(text, result.rate, result.items) }
+
+  // Once the rate is known, the line that's blamed really is wrong.
+  claim if fails mistake {
+    every rate: Rate {
+      if opens_with(lines_of(text), rate) {
+        mistake.line is some(line)
+          and lines_of(text).get(line - 1) is some(content)
+          and not is_sound(content, rate)
+      }
+    }
+  }
+
+  rows.read_all(text, row => read_edit(row))
+}
+
 pub fn parse(text: Str) -> EditList {
-  contents = rows.read_all(text, row => read_edit(row))
+  claim if succeeds { lists(text, result.rate, result.edits) }
+  claim every list: EditList {
+    if lists(text, list.rate, list.edits) { succeeds and result == list }
+  }
+
+  contents = read_edits(text)
   EditList(contents.rate, contents.items)
 }
