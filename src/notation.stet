@@ -48,7 +48,20 @@ pub spec fn names_range(in_point: [u8], out_point: [u8], rate: Rate, span: Span)
     and names_frame(out_point, rate, span.end)
 }
 
+pub spec fn shown(rate: Rate, frame: Int) -> [u8] {
+  opaque
+  label = rate.label_of(frame)
+  zero_padded(label.hours, 2)
+    + ":"
+    + zero_padded(label.minutes, 2)
+    + ":"
+    + zero_padded(label.seconds, 2)
+    + (if rate.skipped > 0 { ";" } else { ":" })
+    + zero_padded(label.frames, 2)
+}
+
 pub fn show_frame(rate: Rate, frame: Int) -> Text {
+  claim result == shown(rate, frame)
   claim names_frame(result, rate, frame)
 
   label = rate.label_of(frame)
