@@ -57,6 +57,15 @@ spec fn is_logged(logs: [CameraLog], rate: Rate, reel: Str, frame: Int) -> Bool 
   }
 }
 
+// Every frame that any edit needs was recorded on that edit's reel.
+pub spec fn has_all_footage(list: EditList, logs: [CameraLog]) -> Bool {
+  every at, item in list.edits {
+    every frame: Int {
+      if needs(list.edits, at, frame) { is_logged(logs, list.rate, item.reel, frame) }
+    }
+  }
+}
+
 spec fn can_blend(logs: [CameraLog], rate: Rate, outgoing: Edit, incoming: Edit) -> Bool {
   every offset in -incoming.opening.before_cut..incoming.opening.after_cut {
     is_logged(logs, rate, outgoing.reel, outgoing.shot.end + offset)
@@ -162,6 +171,10 @@ pub fn check(list: EditList, logs: [CameraLog]) -> List<Verdict> {
 
   claim if succeeds {
     every at, item in list.edits { result[at].is_filed_around(item.shot) }
+  }
+
+  claim if succeeds {
+    (every verdict in result { verdict.passes() }) == has_all_footage(list, logs)
   }
 
   // A reel is said to be in no log only if no log has a row for it, at any rate.

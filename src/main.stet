@@ -5,8 +5,8 @@ import cli
 import io
 import system
 import ./camera_log { CameraLog }
-import ./conform { Verdict }
-import ./edit_list { EditList }
+import ./conform { Verdict, has_all_footage }
+import ./edit_list { EditList, lists }
 import ./report
 import ./rows { Mistake }
 
@@ -35,11 +35,30 @@ fn read_file<T: Owned>(file: cli.File, parse: fn(Str) -> T fails Mistake) -> T {
   }
 }
 
-fn check_files(options: Options) -> (EditList, List<Verdict>) {
+// Reads the list, and every log, from the files that the command line names.
+fn read_files(options: Options) -> (EditList, List<CameraLog>) {
+  claim if succeeds {
+    any io.read_text(path, _) returned text {
+      path == options.list.path() and lists(text, result.0.rate, result.0.edits)
+    }
+  }
+
+  claim if succeeds {
+    result.1.size == options.logs.size and every at, file in options.logs {
+      any io.read_text(path, _) returned text {
+        path == file.path() and result.1[at].is_written_in(text)
+      }
+    }
+  }
+
   list = read_file(options.list, text => edit_list.parse(text))
   var logs = List<CameraLog>()
   for file in options.logs { logs.push(read_file(file, text => camera_log.parse(text))) }
+  (list, logs)
+}
 
+fn check_files(options: Options) -> (EditList, List<Verdict>) {
+  (list, logs) = read_files(options)
   verdicts = conform.check(list, logs) catch wrong {
     rates = "is logged at {logs[wrong.log].rate.title}, but the list is at {list.rate.title}"
     fail BadInput { message: "{options.logs[wrong.log].text()}: reel {wrong.reel} {rates}" }
@@ -48,8 +67,31 @@ fn check_files(options: Options) -> (EditList, List<Verdict>) {
   (list, verdicts)
 }
 
-fn main() -> u8 {
-  options = cli.read<Options>("conform") catch e { return cli.report(e) }
+fn run(options: Options) -> u8 {
+  claim never uses files except [files.read]
+  claim never uses programs
+
+  // 0 and OK mean that nothing is missing from what the files say, and 1 that something is.
+  claim if result <= 1 {
+    any read_files(given) returned inputs {
+      given == options and (result == 0) == has_all_footage(inputs.0, inputs.1)
+    }
+  }
+
+  claim if result <= 1 {
+    io.printed() is some(out) and out.starts_with("OK") == (result == 0)
+  }
+
+  // What's printed is the whole report on those files.
+  claim if result <= 1 {
+    any read_files(_) returned inputs {
+      conform.check(inputs.0, inputs.1) returns verdicts
+        and io.printed() == report.write(inputs.0, verdicts)
+    }
+  }
+
+  claim if result == 2 { io.printed() == "" }
+
   (list, verdicts) = check_files(options) catch e {
     return io.report(exit_bad_input, "conform: {system.unquoted_line(e.message)}")
   }
@@ -59,4 +101,13 @@ fn main() -> u8 {
   }
 
   if verdicts.all(verdict => verdict.passes()) { 0 } else { exit_missing_footage }
+}
+
+fn main() -> u8 {
+  claim after cli.read<Options>(_, _, _, _, _) returned options {
+    any run(given) returned code { given == options and result == code }
+  }
+
+  options = cli.read<Options>("conform") catch e { return cli.report(e) }
+  run(options)
 }

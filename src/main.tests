@@ -103,6 +103,22 @@ test "input that can't be checked exits with 2, and says where" with scenarios {
   })
 }
 
+test "every log is read, and a refusal names the one at fault" with scenarios {
+  with_tool(() => {
+    write_file("cut.edl", one_edit)
+    write_file("early.log", "rate 25\nA 10:00:00:00 10:00:00:12")
+    write_file("late.log", "rate 25\nA 10:00:00:12 10:00:01:00")
+    write_file("film.log", "rate 24\nB 10:00:00:00 10:00:01:00\nA 10:00:00:00 10:00:01:00")
+    write_file("bad.log", "rate 24\nB 10:00:00:00 10:00:00:24")
+    expect run_command("cut.edl late.log early.log").exit_code == 0
+    expect run_command("cut.edl early.log early.log").exit_code == 1
+    expect run_command("cut.edl early.log film.log late.log")
+      == refused("film.log: reel A is logged at 24, but the list is at 25")
+    expect run_command("cut.edl early.log late.log bad.log")
+      == refused("bad.log:2: 10:00:00:24 doesn't exist: frames go up to 23")
+  })
+}
+
 test "a swapped recording through midnight doesn't stand for the rest of the day" with scenarios {
   with_tool(() => {
     expect run_on("rate 25\n1 A 12:00:00:00 12:00:01:00", "rate 25\nA 00:03:00:00 23:58:00:00")
