@@ -137,3 +137,27 @@ test "a report that's lost exits with 3" with scenarios {
     expect process.wait_for_exit(1m) == 3
   })
 }
+
+const readme: [u8] = embed "../README.md"
+const example_list: [u8] = embed "../examples/night.edl"
+const example_log: [u8] = embed "../examples/night.log"
+
+// Whether README.md has this text as a whole indented block.
+fn readme_shows(text: [u8]) -> Bool {
+  lines = text.utf8_lossy().lines().map(line => if line.is_empty() { "" } else { "    {line}" })
+  block = "\n\n{lines.join("\n")}\n\n"
+  readme.contains(block) and not readme.contains("{block}    ")
+}
+
+test "the example in README.md prints what it says" with scenarios {
+  arguments = "examples/night.edl examples/night.log"
+  expect readme.contains("    tmp/main {arguments}\n")
+  expect readme_shows(example_list) and readme_shows(example_log)
+  with_tool(() => {
+    write_file("examples/night.edl", example_list)
+    write_file("examples/night.log", example_log)
+    outcome = run_command(arguments)
+    expect outcome.exit_code == 1 and outcome.stderr == ""
+    expect outcome.stdout.starts_with("Edit 001") and readme_shows(outcome.stdout)
+  })
+}
