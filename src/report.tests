@@ -3,33 +3,32 @@
 import tasks
 import ./camera_log
 import ./rows
+import ./speeds { Speed }
 
 fn report_for(list_text: Str, log_texts: [Text]) -> Text {
   list = edit_list.parse(list_text)
   write(list, conform.check(list, log_texts.map(log => camera_log.parse(log))))
 }
 
-table Speed | title: Str | per_second: Int | dropped: Int {
-  film      | "23.976"   | 24              | 0
-  pal       | "25"       | 25              | 0
-  non_drop  | "29.97"    | 30              | 0
-  drop      | "29.97df"  | 30              | 2
-  fast_drop | "59.94df"  | 60              | 4
-}
+type Hour = Int where 0 <= it <= 23
+type Sixtieth = Int where 0 <= it <= 59
 
-// Each case takes place around the end of one of these minutes.
-table Scene    | hour: Int | minute: Int {
-  plain_minute | 0         | 0
-  tenth_minute | 7         | 19
-  new_hour     | 9         | 59
-  midnight     | 23        | 59
-}
+// Each case takes place around the end of one second.
+data Scene { hour: Hour, minute: Sixtieth, second: Sixtieth = 59 }
+
+// Where labels carry or are skipped, at the end of a minute.
+const hard_scenes = [
+  Scene { hour: 0, minute: 0 },
+  Scene { hour: 7, minute: 19 },  // into a tenth minute
+  Scene { hour: 9, minute: 59 },
+  Scene { hour: 23, minute: 59 },
+]
 
 const window = 40
 
-// Consecutive labels, of which half come before the end of the scene's minute.
+// Consecutive labels, of which half come before the end of the scene's second.
 fn labels_around(speed: Speed, scene: Scene) -> List<Text> {
-  var labels = List<Text>(), hour = scene.hour, minute = scene.minute, second = 59
+  var labels = List<Text>(), hour = scene.hour, minute = scene.minute, second = scene.second
   var frame = speed.per_second - window / 2
   separator = if speed.dropped > 0 { ";" } else { ":" }
   while labels.size < window {
@@ -136,7 +135,7 @@ fn expected_report(labels: [Text], shots: [Shot], entries: [Entry]) -> Text {
   "{text}FAILED: footage is missing from {failed} of {total}.\n"
 }
 
-test "the report matches the model" (speed: Speed, scene: Scene, shots: Shots, entries: [Entry]) {
+fn compare_with_model(speed: Speed, scene: Scene, shots: [Shot], entries: [Entry]) {
   labels = labels_around(speed, scene)
   list = list_text(speed, labels, shots)
   logs = [
@@ -154,9 +153,28 @@ test "the report matches the model" (speed: Speed, scene: Scene, shots: Shots, e
   expect report_for(list, logs) == expected_report(labels, shots, entries)
 }
 
+test "the report matches the model" (speed: Speed, shots: Shots, entries: [Entry]) {
+  for scene in hard_scenes { compare_with_model(speed, scene, shots, entries) }
+}
+
+test "it does at any time of day" (speed: Speed, scene: Scene, shots: Shots, entries: [Entry]) {
+  compare_with_model(speed, scene, shots, entries)
+}
+
+test "it does at the end of each minute of the day, at each rate" {
+  speed = each(Speed.all)
+  shots = [Shot { reel: :a, first: 16, length: 8, blend: 0, point: :center }]
+  entries = [Entry { reel: :a, first: 17, length: 2, is_in_second_log: false }]
+  for hour in 0..24 {
+    for minute in 0..60 {
+      compare_with_model(speed, Scene { hour, minute }, shots, entries)
+    }
+  }
+}
+
 test "one lost frame is found wherever it is, among entries of one frame each" {
   speed = each(Speed.all)
-  labels = labels_around(speed, each(Scene.all))
+  labels = labels_around(speed, each(hard_scenes))
   lost = each(9..27)
   shots = [
     Shot { reel: :a, first: 10, length: 8, blend: 0, point: :center },
@@ -184,6 +202,7 @@ fn damaged(text: Str, position: u16, new_byte: u8?) -> Text {
 test "damaged input is reported on or refused" (in_list: Bool, position: u16, new_byte: u8?) {
   var list = "rate 29.97df # x\n1 A 23:59:59;00 00:01:00;02\n2 B 00:00:00;00 00:10:00;00 wipe 9 end"
   var log = "rate 29.97df\r\nA 23:00:00;00 00:00:00;00\r\nB 00:00:00;00 11:59:59;29\r\n"
+  expect report_for(list, [log]) succeeds
   if in_list {
     list = damaged(list, position, new_byte)
   } else {
