@@ -1,0 +1,55 @@
+// The claims take lines and words from std's functions. These tests find them a byte at a time.
+
+// Each row as its line's number and its words.
+fn rows_of(text: Str) -> List<Text> {
+  read_all(text, row => "{row.line} {row.words.join(" ")}").items
+}
+
+fn expected_rows(text: Str) -> List<Text> {
+  var found = List<Text>(), line = 1, words = "", is_comment = false, previous: u8 = '\n'
+  for byte in (text + "\n").bytes {
+    starts_word = previous is ' ' | '\t' | '\r' | '\n'
+    if byte is '\r' | '\n' {
+      if not words.is_empty() { found.push("{line}{words}") }
+      if not (byte == '\n' and previous == '\r') { line += 1 }
+      (words, is_comment) = ("", false)
+    } else if byte == '#' and starts_word {
+      is_comment = true
+    } else if not is_comment and byte is not ' ' | '\t' {
+      words += "{if starts_word { " " } else { "" }}{Char(byte)}"
+    }
+
+    previous = byte
+  }
+
+  found
+}
+
+test "rows and their line numbers match the model, for every short mix of endings and comments" {
+  var bodies: List<Text> = [""]
+  for _ in 0..6 {
+    bodies = bodies.flat_map(body => ["a", "#", " ", "\t", "\r", "\n"].map(piece => body + piece))
+    for body in bodies {
+      // The model doesn't know rate lines, so it gets a blank one.
+      expect rows_of("rate 25\n{body}") == expected_rows("\n{body}")
+    }
+  }
+}
+
+fn blamed_line(text: Str) -> Int? {
+  _ = read_all(text, row => {
+    if row.words[0] == "bad" { fail Problem { message: "bad" } }
+    row.line
+  }) catch mistake {
+    return mistake.line
+  }
+
+  none
+}
+
+test "the first mistake is the one that's reported" {
+  expect blamed_line("rate 25\ngood\n\nrate 24\nbad") == 4
+  expect blamed_line("rate 25\ngood\nbad\nrate 24\nbad") == 3
+  expect blamed_line("# day 1\n\ngood\nrate 25\nbad") == 3
+  expect blamed_line("\nrate 26\nbad") == 2
+}
