@@ -133,21 +133,26 @@ fn footage_at(rate: Rate, logs: [CameraLog]) -> Footage {
 
 // A cut's handles are empty, which a Span can't be.
 fn missing_between(recorded: Footage, reel: Str, start: Int, end: Int) -> List<Span> {
+  spec day = recorded.rate.per_day()
+  proved require -day <= start <= end <= 2 * day and end - start <= day
+
   if start == end { [] } else { recorded.missing(reel, Span { start, end }) }
 }
 
-fn judge(edits: [Edit], at: Int, recorded: Footage) -> Verdict {
-  require 0 <= at < edits.size
+fn judge(list: EditList, at: Int, recorded: Footage) -> Verdict {
+  require 0 <= at < list.edits.size
+  proved require recorded.rate == list.rate
   claim every frame: Int {
-    result.lacks(frame) == (needs(edits, at, frame) and not recorded.has(edits[at].reel, frame))
+    result.lacks(frame)
+      == (needs(list.edits, at, frame) and not recorded.has(list.edits[at].reel, frame))
   }
 
-  claim result.is_filed_around(edits[at].shot)
-  claim result.is_reel_logged == recorded.has_reel(edits[at].reel)
+  claim result.is_filed_around(list.edits[at].shot)
+  claim result.is_reel_logged == recorded.has_reel(list.edits[at].reel)
 
-  item = edits[at]
+  item = list.edits[at]
   first = item.shot.start - item.opening.before_cut
-  past = item.shot.end + closing(edits, at).after_cut
+  past = item.shot.end + closing(list.edits, at).after_cut
   Verdict {
     is_reel_logged: recorded.has_reel(item.reel),
     head_handle: missing_between(recorded, item.reel, first, item.shot.start),
@@ -195,5 +200,5 @@ pub fn check(list: EditList, logs: [CameraLog]) -> List<Verdict> {
 
   if find_wrong_rate(list, logs) is some(wrong) { fail wrong }
   recorded = footage_at(list.rate, logs)
-  List.filled_by(list.edits.size, at => judge(list.edits, at, recorded))
+  List.filled_by(list.edits.size, at => judge(list, at, recorded))
 }

@@ -1,5 +1,5 @@
 // Reads an edit decision list, whose rows are `EDIT REEL IN OUT [TRANSITION]`.
-import ./notation { Problem, names_range }
+import ./notation { Problem, is_range, names_range }
 import ./rows {
   Mistake, Row, has_one_rate, is_blank, is_row, lines_of, opens_with, row_indexes, states_rate,
   words_of,
@@ -13,6 +13,7 @@ pub data Edit { name: Text, line: Int, reel: Text, shot: Span, opening: Transiti
 
 pub type EditList { pub readonly rate: Rate, pub readonly edits: List<Edit> }
   claim @edits.size > 0
+  claim every item in @edits { is_range(@rate, item.shot) }
   claim every at in 0..@edits.size { has_room(@edits, at) }
 
 // The shot is long enough for the transitions at its two ends, and the first has none into it.
@@ -50,12 +51,14 @@ spec fn is_sound(line: [u8], rate: Rate) -> Bool {
 }
 
 // The transition out of the shot at this position.
-pub fn closing(edits: [Edit], at: Int) -> Transition {
+pub fn closing(edits: [Edit], at: Size) -> Transition {
   if edits.get(at + 1) is some(next) { next.opening } else { transition.cut }
 }
 
 // How many of a shot's own frames are blended with its neighbors.
-fn blended_frames(edits: [Edit], at: Int) -> Int {
+fn blended_frames(edits: [Edit], at: Size) -> Int {
+  require at < edits.size
+
   edits[at].opening.after_cut + closing(edits, at).before_cut
 }
 
@@ -78,6 +81,7 @@ fn read_edit(row: Row) -> Edit {
 }
 
 fn EditList.new(rate: Rate, take edits: List<Edit>) -> EditList {
+  proved require every item in edits { is_range(rate, item.shot) }
   claim if succeeds { result.rate == rate and result.edits == old edits }
   claim if fails mistake {
     (old edits).size == 0

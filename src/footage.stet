@@ -1,9 +1,9 @@
 // What was recorded on each reel, on a clock that wraps at midnight.
 import ./spans { Coverage, Span, are_apart, covers }
-import ./timecode { Rate }
+import ./timecode { Rate, longest_day }
 
 // One entry of a camera log. If it runs through midnight, its span goes on into the next day.
-pub data Recording { reel: Text, span: Span }
+pub data Recording { reel: Text, span: Span } where span.size() <= longest_day
 
 // Whether a frame falls in a span that's repeated every day.
 pub spec fn is_daily_in(rate: Rate, span: Span, frame: Int) -> Bool {
@@ -22,12 +22,15 @@ pub spec fn mentions(recordings: [Recording], reel: Str) -> Bool {
 
 // Moves a span by whole days, so that it starts on the first.
 fn on_first_day(rate: Rate, span: Span) -> Span {
+  proved require span.size() <= longest_day
+
   start = span.start.floor_mod(rate.per_day())
   Span { start, end: start + span.size() }
 }
 
 // Every repeat of a span that reaches into the first two days.
 fn repeats_of(rate: Rate, span: Span) -> List<Span> {
+  proved require span.size() <= longest_day
   claim every frame in 0..2 * rate.per_day() {
     covers(result, frame) == is_daily_in(rate, span, frame)
   }
@@ -113,10 +116,13 @@ pub fn Footage.missing(self, reel: Str, wanted: Span) -> List<Span> {
     if wanted.has(frame) { @has(reel, frame) == coverage.has(frame - shift) }
   }
 
-  all_moved_by(coverage.gaps(searched), shift)
+  gaps = coverage.gaps(searched)
+  prove every gap in gaps { covers(gaps, gap.start) and covers(gaps, gap.end - 1) }
+  all_moved_by(gaps, shift)
 }
 
 fn all_moved_by(spans: [Span], frames: Int) -> List<Span> {
+  proved require every span in spans { span.can_move_by(frames) }
   claim every frame: Int { covers(result, frame) == covers(spans, frame - frames) }
   claim are_apart(result) == are_apart(spans)
 

@@ -1,6 +1,8 @@
 // conform EDL LOG...
 //
 // Reads the files, and turns the verdicts into a report and an exit code.
+must only panic explicitly
+
 import cli
 import io
 import system

@@ -40,10 +40,14 @@ pub spec fn names_frame(text: [u8], rate: Rate, frame: Int) -> Bool {
   spells(text, rate.label_of(frame), rate.skipped > 0)
 }
 
-// The span starts on the first day, lasts under 12 hours, and has these two timecodes at its ends.
+// The span starts on the first day, and lasts under 12 hours.
+pub spec fn is_range(rate: Rate, span: Span) -> Bool {
+  0 <= span.start < rate.per_day() and 2 * (span.end - span.start) < rate.per_day()
+}
+
+// The span is a range with these two timecodes at its ends.
 pub spec fn names_range(in_point: [u8], out_point: [u8], rate: Rate, span: Span) -> Bool {
-  0 <= span.start < rate.per_day()
-    and 2 * (span.end - span.start) < rate.per_day()
+  is_range(rate, span)
     and names_frame(in_point, rate, span.start)
     and names_frame(out_point, rate, span.end)
 }

@@ -1,11 +1,20 @@
 // Runs of frames on a line that doesn't wrap, and the gaps that they leave.
 
+// Months of frames on either side of zero. A shot and its handles stay within two days of it.
+type Frame = Int where -1_000_000_000 <= it <= 1_000_000_000
+
 // The frames from `start` up to, but not including, `end`.
-pub data Span { start: Int, end: Int } where start < end
+pub data Span { start: Frame, end: Frame } where start < end
 
 pub fn Span.size(self) -> Int { @end - @start }
 
+pub spec fn Span.can_move_by(self, frames: Int) -> Bool {
+  -1_000_000_000 <= @start + frames and @end + frames <= 1_000_000_000
+}
+
 pub fn Span.moved_by(self, frames: Int) -> Span {
+  proved require @can_move_by(frames)
+
   Span { start: @start + frames, end: @end + frames }
 }
 

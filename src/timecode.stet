@@ -29,9 +29,11 @@ pub fn Rate.is_drop_frame(self) -> Bool { @skipped > 0 }
 
 fn Rate.per_ten_minutes(self) -> Int { 600 * @per_second - 9 * @skipped }
 
+pub const longest_day = 24 * 60 * 60 * 60
+
 // The number of frames from one midnight to the next.
 pub fn Rate.per_day(self) -> Int {
-  claim 2_000_000 <= result <= 6_000_000
+  claim 2_000_000 <= result <= longest_day
 
   144 * @per_ten_minutes()
 }
