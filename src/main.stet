@@ -92,7 +92,10 @@ fn run(options: Options) -> u8 {
     }
   }
 
-  claim if result == 2 { io.printed() == "" }
+  // Any other code has its cause, and input that's refused gets no report.
+  claim result <= 1
+    or (result == 2 and check_files failed _ and io.printed() == "")
+    or (result == 3 and io.write_stdout failed _)
 
   (list, verdicts) = check_files(options) catch e {
     return io.report(exit_bad_input, "conform: {system.unquoted_line(e.message)}")
@@ -106,6 +109,9 @@ fn run(options: Options) -> u8 {
 }
 
 fn main() -> u8 {
+  // Unless the command line is refused, the exit code and the output are those of `run`.
+  claim cli.read<Options> called
+  claim never uses Stdout except [cli.read, cli.report, run]
   claim after cli.read<Options>(_, _, _, _, _) returned options {
     any run(given) returned code { given == options and result == code }
   }
