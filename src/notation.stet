@@ -52,9 +52,26 @@ pub spec fn names_range(in_point: [u8], out_point: [u8], rate: Rate, span: Span)
     and names_frame(out_point, rate, span.end)
 }
 
+proof fn padding_gives_two_digits(number: Int) {
+  require 0 <= number < 100
+  claim zero_padded(number, 2).size == 2 and has_two_digits(zero_padded(number, 2), 0, number)
+}
+
+// A frame as the report gives it.
 pub spec fn shown(rate: Rate, frame: Int) -> [u8] {
   opaque
+
+  claim names_frame(result, rate, frame)
+
   label = rate.label_of(frame)
+
+  // Without this the search for this proof is long, and may fail.
+  prove every number in 0..100 {
+    zero_padded(number, 2).size == 2 and has_two_digits(zero_padded(number, 2), 0, number)
+  } by {
+    padding_gives_two_digits(number)
+  }
+
   zero_padded(label.hours, 2)
     + ":"
     + zero_padded(label.minutes, 2)
@@ -66,7 +83,6 @@ pub spec fn shown(rate: Rate, frame: Int) -> [u8] {
 
 pub fn show_frame(rate: Rate, frame: Int) -> Text {
   claim result == shown(rate, frame)
-  claim names_frame(result, rate, frame)
 
   label = rate.label_of(frame)
   clock = "{label.hours.zero_pad(2)}:{label.minutes.zero_pad(2)}:{label.seconds.zero_pad(2)}"
