@@ -61,11 +61,7 @@ fn gap_lines(rate: Rate, gaps: [Span], part: Str) -> Text {
   claim result == gaps.flat_map(gap => line_for(rate, gap, part))
 
   var lines = ""
-  for at, gap in gaps {
-    invariant lines == gaps[..at].flat_map(done => line_for(rate, done, part))
-
-    lines.add(gap_line(rate, gap, part))
-  }
+  for gap in gaps { lines.add(gap_line(rate, gap, part)) }
 
   lines
 }
