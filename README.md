@@ -72,18 +72,41 @@ ends. For black, or anything else that no camera recorded, give it a reel name a
 
 ## What's proved, and what's tested
 
-Proved, for any list and logs once they've been read:
-- The frames found missing from an edit are exactly those that it needs, handles included, and that
-  no entry for its reel has. That holds for entries in any order, back to back, overlapping or
-  through midnight. An edit passes exactly when there are none.
-- If two neighboring edits pass, both pictures exist for every frame of the blend between them.
-- Each label is exactly one frame after the one before it, over skipped labels and midnight too. No
-  frame is ever given a skipped label, and at 29.97df those are 00 and 01 of each minute but the
-  tenth.
-- A transition's two handles add up to its length, and are split as its alignment says.
+Proved, from the text of the files to the exit code:
+- **The answer.** A check that exits with 0 prints only the OK line, and every frame that the list's
+  rows need, handles included, is in a log's row for that reel. One that exits with 1 lacks a frame.
+  That holds for entries in any order, back to back, overlapping or through midnight.
+- **No row is skipped.** Every log that's named is read. Each row of a file becomes one edit or
+  recording, with the reel, range and transition that its words name.
+- **Bad lines.** A list or a log is read successfully exactly when it follows the formats above. If
+  it opens with a rate and a line can't be read, the line that's blamed really is wrong. A recording
+  of up to 12 hours is refused if its IN and OUT are swapped, even if it runs through midnight.
+- **The report** has a line for each gap. An edit's gaps are exactly the frames that it needs and
+  that no entry for its reel has. Each is under the right part (head handle, shot or tail handle),
+  and a part's gaps are in order and never touch. A gap's timecodes and count name its frames.
+- **Reels.** A reel is found to be in no log exactly when no log has a row for it. Logs are refused
+  for their rate exactly when one at another rate has a reel that the list uses.
+- **Transitions.** The two handles add up to the length, and are split as the alignment says. If two
+  neighboring edits pass, both pictures exist for every frame of the blend between them.
+- **Labels.** Each is exactly one frame after the one before it, over skipped labels and midnight
+  too. No frame is ever given a skipped label, and at 29.97df those are 00 and 01 of each minute but
+  the tenth.
+- **No input** makes the program's own code overflow, or index out of range.
 
-Only tested: reading the files' text, refusing bad rows, writing the report, the exit codes, and the
-frame counts of each rate. Whole reports are compared with a slow model on generated lists. The
-proofs are about runs that finish: overflows and indexes that the compiler can't rule out are
-checked at run time. A script checks 100,000 edits against a million log entries, which takes under
-a second and about 200 MB.
+Where the proofs stop:
+- They're about runs that finish, so not one that runs out of memory. They trust Stet's libraries,
+  and don't cover `--help`, which also exits with 0.
+- They believe the files. A timecode that's wrong but well written can't be noticed, nor can a
+  swapped recording of more than 12 hours, and a row that starts with `#` is a comment.
+
+Only tested:
+- Reading the command line, and that a good file that can be opened is then accepted by the command.
+- Splitting text into lines. The proofs do that by the same library calls as the code, so a test
+  compares it with a model that reads a byte at a time.
+- The heading above an edit's gaps, the wording of refusals, the file and line that they print, and
+  that the first mistake is the one that's shown.
+- How many labels a second has, and how many are skipped, at rates other than 29.97df.
+- Whole reports, against two models, at all 11 rates. One ticks through labels at any time of day,
+  and the other takes ranges of many hours. The example above is a test too.
+- Size. A script checks 100,000 edits against a million log entries, which takes under a second and
+  about 200 MB.
