@@ -100,7 +100,8 @@ Where the proofs stop:
   swapped recording of more than 12 hours, and a row that starts with `#` is a comment.
 
 Only tested:
-- Reading the command line, and that a good file that can be opened is then accepted by the command.
+- Reading the command line, and that the command refuses no files but those that it can't read, that
+  break the formats, or that are at the wrong rate.
 - Splitting text into lines. The proofs do that by the same library calls as the code, so a test
   compares it with a model that reads a byte at a time.
 - The heading above an edit's gaps, the wording of refusals, the file and line that they print, and
