@@ -129,6 +129,13 @@ test "a swapped recording through midnight doesn't stand for the rest of the day
   })
 }
 
+test "a comment can't hide the edit after a Unicode line separator" with scenarios {
+  with_tool(() => {
+    expect run_on("{one_edit} # good take\u{2028}2 B 10:00:00:00 10:00:01:00", one_recording)
+      == refused("cut.edl:2: the line has a break in it that isn't LF, CR LF or CR: retype it")
+  })
+}
+
 test "a report that's lost exits with 3" with scenarios {
   with_tool(() => {
     _ = run_on(one_edit, one_recording)
