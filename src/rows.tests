@@ -1,4 +1,5 @@
 // The claims take lines and words from std's functions. These tests find them a byte at a time.
+import extra/ucd/breaks
 
 // Each row as its line's number and its words.
 fn rows_of(text: Str) -> List<Text> {
@@ -52,4 +53,27 @@ test "the first mistake is the one that's reported" {
   expect blamed_line("rate 25\ngood\nbad\nrate 24\nbad") == 3
   expect blamed_line("# day 1\n\ngood\nrate 25\nbad") == 3
   expect blamed_line("\nrate 26\nbad") == 2
+}
+
+// Whether Unicode's own tables say that text has to go on a new line after this character.
+fn forces_new_line(char: Char) -> Bool {
+  breaks.line_segments("a{char}b").any(part => {
+    part.break_kind is :mandatory and not part.text.ends_with("b")
+  })
+}
+
+test "whatever starts a new line on screen, the row after it is read or its line is refused" {
+  for code in 0..0x10000 {
+    char = Char.of(u32(code)) else continue
+    commented = "rate 25\nfirst # note{char}second"
+    if char is '\n' | '\r' {
+      expect rows_of(commented) == ["2 first", "3 second"]
+    } else if forces_new_line(char) {
+      for text in [commented, "rate 25\n#{char}second", "rate 25\n{char}second"] {
+        expect rows_of(text) fails Mistake { line: 2, .. }
+      }
+    } else {
+      expect rows_of(commented) == ["2 first"]
+    }
+  }
 }
