@@ -30,5 +30,6 @@
 - A file has one rate. Its rate line may be repeated, so that logs can be joined end to end.
 - A log at another rate is still read for mistakes, but is otherwise ignored if the list uses none
   of its reels.
-- Lines may end in LF, CR LF or CR.
+- Lines may end in LF, CR LF or CR. A line with any other kind of break in it (a vertical tab, a form
+  feed, U+0085, U+2028 or U+2029) is refused, even if that's in a comment.
 - A gap that runs from a handle into the shot is reported as two ranges, one for each.

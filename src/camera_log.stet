@@ -2,7 +2,8 @@
 import ./footage { Recording }
 import ./notation { Problem, names_range }
 import ./rows {
-  Row, has_one_rate, is_blank, is_row, lines_of, opens_with, row_indexes, states_rate, words_of,
+  Row, follows_layout, has_stray_break, is_blank, is_row, lines_of, opens_with, row_indexes,
+  states_rate, words_of,
 }
 import ./timecode { Rate }
 
@@ -17,7 +18,7 @@ spec fn names_recording(words: [List<u8>], rate: Rate, recording: Recording) -> 
 // The log has the text's rate, and for each of its rows, in order, the recording that it names.
 pub spec fn CameraLog.is_written_in(self, text: [u8]) -> Bool {
   lines = lines_of(text)
-  has_one_rate(lines, @rate)
+  follows_layout(lines, @rate)
     and @recordings.size == row_indexes(lines).size
     and every at, index in row_indexes(lines) {
       names_recording(words_of(lines[index]), @rate, @recordings[at])
@@ -25,6 +26,7 @@ pub spec fn CameraLog.is_written_in(self, text: [u8]) -> Bool {
 }
 
 spec fn is_sound(line: [u8], rate: Rate) -> Bool {
+  if has_stray_break(line) { return false }
   if is_row(line) {
     any recording: Recording { names_recording(words_of(line), rate, recording) }
   } else {

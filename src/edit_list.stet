@@ -1,8 +1,8 @@
 // Reads an edit decision list, whose rows are `EDIT REEL IN OUT [TRANSITION]`.
 import ./notation { Problem, is_range, names_range }
 import ./rows {
-  Mistake, Row, has_one_rate, is_blank, is_row, lines_of, opens_with, row_indexes, states_rate,
-  words_of,
+  Mistake, Row, follows_layout, has_stray_break, is_blank, is_row, lines_of, opens_with,
+  row_indexes, states_rate, words_of,
 }
 import ./spans { Span }
 import ./timecode { Rate }
@@ -35,7 +35,7 @@ spec fn names_edit(words: [List<u8>], rate: Rate, item: Edit) -> Bool {
 // The text has this rate, and its rows, in order, name these edits and no others.
 pub spec fn lists(text: [u8], rate: Rate, edits: [Edit]) -> Bool {
   lines = lines_of(text)
-  has_one_rate(lines, rate)
+  follows_layout(lines, rate)
     and edits.size == row_indexes(lines).size
     and every at, index in row_indexes(lines) {
       edits[at].line == index + 1 and names_edit(words_of(lines[index]), rate, edits[at])
@@ -43,6 +43,7 @@ pub spec fn lists(text: [u8], rate: Rate, edits: [Edit]) -> Bool {
 }
 
 spec fn is_sound(line: [u8], rate: Rate) -> Bool {
+  if has_stray_break(line) { return false }
   if is_row(line) {
     any item: Edit { names_edit(words_of(line), rate, item) }
   } else {

@@ -24,6 +24,12 @@ pub spec fn lines_of(text: [u8]) -> List<List<u8>> {
   if unified.starts_with("\u{feff}") { unified[3..].line_list() } else { unified.line_list() }
 }
 
+// Some editors start a new line at these characters and others don't, so nobody can tell whether
+// what follows one is meant as a row.
+pub fn has_stray_break(line: [u8]) -> Bool {
+  ["\u{b}", "\u{c}", "\u{85}", "\u{2028}", "\u{2029}"].any(stray => line.contains(stray))
+}
+
 pub spec fn is_blank(line: [u8]) -> Bool { words_of(line).size == 0 }
 
 pub spec fn is_row(line: [u8]) -> Bool { words_of(line).first() is some(word) and word != "rate" }
@@ -39,9 +45,11 @@ pub spec fn opens_with(lines: [List<u8>], rate: Rate) -> Bool {
 }
 
 // The file opens with this rate, and each of its lines is blank, a row or the same rate again.
-pub spec fn has_one_rate(lines: [List<u8>], rate: Rate) -> Bool {
+// None has a stray break.
+pub spec fn follows_layout(lines: [List<u8>], rate: Rate) -> Bool {
   opens_with(lines, rate)
-    and every line in lines { is_blank(line) or is_row(line) or states_rate(line, rate) }
+    and (every line in lines { is_blank(line) or is_row(line) or states_rate(line, rate) })
+    and every line in lines { not has_stray_break(line) }
 }
 
 spec fn Row.is_on(self, lines: [List<u8>], index: Int, rate: Rate) -> Bool {
@@ -92,7 +100,7 @@ fn read_rate_line(words: [Str], earlier: Rate?) -> Rate {
 // Passes each row to `read_row`, and keeps what it returns. Stops at the first mistake.
 pub fn read_all<T: Owned + Equal>(text: Str, read_row: fn(Row) -> T fails Problem) -> Contents<T> {
   spec lines = lines_of(text)
-  claim if succeeds { has_one_rate(lines, result.rate) }
+  claim if succeeds { follows_layout(lines, result.rate) }
   claim if succeeds {
     result.items.size == row_indexes(lines).size and every at, index in row_indexes(lines) {
       any row: Row {
@@ -103,13 +111,16 @@ pub fn read_all<T: Owned + Equal>(text: Str, read_row: fn(Row) -> T fails Proble
     }
   }
 
-  // A file that opens with a rate is refused only at a bad rate line, or a row that can't be read.
+  // A file that opens with a rate is refused only at a stray break, a bad rate line, or a row that
+  // can't be read.
   claim if fails mistake {
     every opening: Rate {
       if opens_with(lines, opening) {
         mistake.line is some(line)
           and lines.get(line - 1) is some(content)
-          and if is_row(content) {
+          and if has_stray_break(content) {
+            true
+          } else if is_row(content) {
             any row: Row {
               row.is_on(lines, line - 1, opening) and read_row(row) fails _
             }
@@ -132,6 +143,7 @@ pub fn read_all<T: Owned + Equal>(text: Str, read_row: fn(Row) -> T fails Proble
       none => every done in lines[..index] { is_blank(done) }
     }
 
+    invariant every done in lines[..index] { not has_stray_break(done) }
     invariant items.size == row_indexes(lines[..index]).size
     invariant every at, done in row_indexes(lines[..index]) {
       rate is some(known) and any row: Row {
@@ -140,6 +152,13 @@ pub fn read_all<T: Owned + Equal>(text: Str, read_row: fn(Row) -> T fails Proble
     }
 
     line = index + 1
+    if has_stray_break(content) {
+      fail Mistake {
+        line,
+        message: "the line has a break in it that isn't LF, CR LF or CR: retype it",
+      }
+    }
+
     words = words_before_comment(content)
     prove words == words_of(lines[index])
     prove lines[..index + 1][..index] == lines[..index]
