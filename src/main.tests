@@ -136,6 +136,20 @@ test "a comment can't hide the edit after a Unicode line separator" with scenari
   })
 }
 
+test "files that start with a byte-order mark can be joined" with scenarios {
+  ok = CommandResult { stdout: "OK: no footage is missing from 1 edit.\n" }
+  later = each("\u{feff}{one_recording}", "\u{feff}A 10:00:00:00 10:00:01:00")
+  with_tool(() => { expect run_on(one_edit, "\u{feff}rate 25\n{later}") == ok })
+}
+
+test "a comment can't hide the rate of a joined log that has a byte-order mark" with scenarios {
+  log = "rate 25\nB 10:00:00:00 10:00:01:00 # last\u{feff}rate 24\nA 10:00:00:00 10:00:01:00"
+  with_tool(() => {
+    expect run_on(one_edit, log)
+      == refused("day.log:2: a joined file starts inside this line: put a line break before it")
+  })
+}
+
 test "a report that's lost exits with 3" with scenarios {
   with_tool(() => {
     _ = run_on(one_edit, one_recording)
