@@ -35,3 +35,55 @@ test "a bad row is refused, with its line" {
   expect refusal("rate 25\nA 00:00:01:00 00:00:02:00 good") == "2: expected REEL IN OUT"
   expect refusal("rate 25\n\nA 00:00:01:00 x") == "3: 'x' isn't a timecode, such as 23:59:59:00"
 }
+
+table Ending | text: Str {
+  lf         | "\n"
+  cr_lf      | "\r\n"
+  cr         | "\r"
+}
+
+table Opening | lines: Str {
+  bare        | ""
+  blank       | "\n"
+  comment     | "# day 1\n"
+}
+
+// A good log, in any of the ways that an editor might save it.
+data SavedLog {
+  has_mark: Bool,
+  opening: Opening,
+  is_film: Bool,
+  reels: List<u8>,
+  has_last_comment: Bool,
+  ending: Ending,
+}
+
+// The log's last line isn't ended.
+fn SavedLog.text(self) -> Text {
+  var text = "{if @has_mark { "\u{feff}" } else { "" }}{@opening.lines}"
+  text += if @is_film { "rate 24" } else { "rate 25" }
+  for reel in @reels { text += "\nR{reel} 00:00:01:00 00:00:02:00" }
+  if @has_last_comment { text += " # last" }
+  text.replace("\n", @ending.text)
+}
+
+test "logs that are joined say what they said apart" (first: SavedLog, others: [SavedLog]) {
+  var joined = first.text() + first.ending.text, apart = parse(first.text())
+  for other in others {
+    expect parse(joined + SavedLog { ..other, is_film: not first.is_film }.text()) fails Mistake {
+      message: "a file has one rate, and this one's is {apart.rate.title}",
+      ..,
+    }
+
+    text = SavedLog { ..other, is_film: first.is_film }.text()
+    joined += text + other.ending.text
+    apart.recordings.extend(parse(text).recordings)
+    expect parse(joined) == apart
+  }
+}
+
+test "a mark shows that a log was joined to an unended line" (first: SavedLog, second: SavedLog) {
+  last_line = first.opening.lines.count("\n") + 1 + first.reels.size
+  expect refusal(first.text() + SavedLog { ..second, has_mark: true }.text())
+    == "{last_line}: a joined file starts inside this line: put a line break before it"
+}
