@@ -27,7 +27,9 @@
 - A list with no edits is refused, and so is a range with no frames, or a blend into the first edit.
   A log with a rate and no rows is fine.
 - `;` in a timecode is refused unless the rate is drop-frame.
-- A file has one rate. Its rate line may be repeated, so that logs can be joined end to end.
+- A file has one rate. Its rate line may be repeated, so that logs can be joined end to end. Any
+  line may start with a byte-order mark. A line with a mark further in is refused, since a file was
+  joined on there without a line break.
 - A log at another rate is still read for mistakes, but is otherwise ignored if the list uses none
   of its reels.
 - Lines may end in LF, CR LF or CR. A line with any other kind of break in it (a vertical tab, a form

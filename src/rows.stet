@@ -17,17 +17,28 @@ pub spec fn words_of(line: [u8]) -> List<List<u8>> {
   words[..words.find_where(word => word.starts_with("#")) else words.size]
 }
 
-// A file's lines end in LF, CR LF or CR, and a byte-order mark isn't part of the first.
+// A file's lines end in LF, CR LF or CR, and a byte-order mark at the start of one isn't part of
+// it.
 pub spec fn lines_of(text: [u8]) -> List<List<u8>> {
   opaque
-  unified = text.replace("\r\n", "\n").replace("\r", "\n")
+  unified = text.replace("\r\n", "\n").replace("\r", "\n").replace("\n\u{feff}", "\n")
   if unified.starts_with("\u{feff}") { unified[3..].line_list() } else { unified.line_list() }
 }
 
 // Some editors start a new line at these characters and others don't, so nobody can tell whether
-// what follows one is meant as a row.
+// what follows one is meant as a row. The last is a byte-order mark, which starts a joined file.
 pub fn has_stray_break(line: [u8]) -> Bool {
-  ["\u{b}", "\u{c}", "\u{85}", "\u{2028}", "\u{2029}"].any(stray => line.contains(stray))
+  ["\u{b}", "\u{c}", "\u{85}", "\u{2028}", "\u{2029}", "\u{feff}"].any(
+    stray => line.contains(stray)
+  )
+}
+
+fn describe_stray_break(line: Str) -> Text {
+  if line.contains("\u{feff}") {
+    "a joined file starts inside this line: put a line break before it"
+  } else {
+    "the line has a break in it that isn't LF, CR LF or CR: retype it"
+  }
 }
 
 pub spec fn is_blank(line: [u8]) -> Bool { words_of(line).size == 0 }
@@ -132,7 +143,8 @@ pub fn read_all<T: Owned + Equal>(text: Str, read_row: fn(Row) -> T fails Proble
   }
 
   // Some editing systems end lines with CR alone. A comment mustn't swallow the rows after it.
-  unified = text.replace("\r\n", "\n").replace("\r", "\n")
+  // Files that were joined may each start with a byte-order mark, and `lines` drops only the first.
+  unified = text.replace("\r\n", "\n").replace("\r", "\n").replace("\n\u{feff}", "\n")
   var rate: Rate? = none, items = List<T>()
   prove unified.lines() == lines
   for index, content in unified.lines() {
@@ -153,10 +165,7 @@ pub fn read_all<T: Owned + Equal>(text: Str, read_row: fn(Row) -> T fails Proble
 
     line = index + 1
     if has_stray_break(content) {
-      fail Mistake {
-        line,
-        message: "the line has a break in it that isn't LF, CR LF or CR: retype it",
-      }
+      fail Mistake { line, message: describe_stray_break(content) }
     }
 
     words = words_before_comment(content)

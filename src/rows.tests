@@ -68,6 +68,8 @@ test "whatever starts a new line on screen, the row after it is read or its line
     commented = "rate 25\nfirst # note{char}second"
     if char is '\n' | '\r' {
       expect rows_of(commented) == ["2 first", "3 second"]
+    } else if char == '\u{feff}' {
+      expect rows_of(commented) fails Mistake { line: 2, .. }  // A joined file starts here.
     } else if forces_new_line(char) {
       for text in [commented, "rate 25\n#{char}second", "rate 25\n{char}second"] {
         expect rows_of(text) fails Mistake { line: 2, .. }
