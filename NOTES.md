@@ -2,8 +2,8 @@
 
 ## Open questions
 - **Can one reel hold the same timecode twice,** as when it's used on two days? An edit can't say
-  which day it means, so entries that overlap count as the same footage. Such a reel needs a name
-  for each day.
+  which day it means, so entries that overlap count as the same footage, and Monday's entry can fill
+  a gap in Tuesday's. Such a reel needs a name for each day. The alternative is to refuse overlaps.
 - **Is a range a long one, or a short one whose points were swapped?** Timecode wraps, so any two
   points make a range in either order, and a swapped pair in a log would claim almost a whole day
   and hide missing footage. So a range has to be shorter than 12 hours, whether or not it crosses
@@ -11,6 +11,15 @@
   that's also swapped can't be told from a short one.
 - **What if a file gives a label that drop-frame skips?** No frame has that label, so the line is
   refused. It isn't moved to the next frame, and it's never reported as missing footage.
+- **Is `#2 B001 10:00:00:00 10:00:01:00` an edit named `#2`, or a row that was commented out?** It's
+  taken as a comment, so the list can pass without it. The alternative is to refuse a comment that
+  reads as an edit unless a space follows its `#`.
+- **Should a file have to end with a line break?** It needn't. So if a log ends in a comment and no
+  line break, and one with no byte-order mark is joined on, that one's first line becomes part of
+  the comment. If that's its rate line, a log at the wrong rate isn't refused. Requiring the line
+  break would catch most such logs before they're joined, and most files that were cut short.
+- **Should reel names that look alike match?** They have to match byte for byte. A no-break space
+  after a name, or an accent that's encoded another way, makes a reel that's "in no log".
 
 ## Rules that must always hold
 1. An edit passes only if every frame that it needs, handles included, was recorded on its reel.
@@ -27,11 +36,9 @@
 - A list with no edits is refused, and so is a range with no frames, or a blend into the first edit.
   A log with a rate and no rows is fine.
 - `;` in a timecode is refused unless the rate is drop-frame.
-- A file has one rate. Its rate line may be repeated, so that logs can be joined end to end. Any
-  line may start with a byte-order mark. A line with a mark further in is refused, since a file was
-  joined on there without a line break.
 - A log at another rate is still read for mistakes, but is otherwise ignored if the list uses none
   of its reels.
-- Lines may end in LF, CR LF or CR. A line with any other kind of break in it (a vertical tab, a form
-  feed, U+0085, U+2028 or U+2029) is refused, even if that's in a comment.
+- The other kinds of line break, which are refused, are a vertical tab, a form feed, U+0085, U+2028
+  and U+2029.
+- A file that isn't UTF-8 is refused as a whole, with no line number.
 - A gap that runs from a handle into the shot is reported as two ranges, one for each.

@@ -43,10 +43,14 @@ A log has a row of `REEL IN OUT` for each recording, in any order. A reel may be
     A001    22:30:00;00  22:31:30;00
     A002    23:58:00;02  00:03:00;02  # through midnight
 
-- Both are UTF-8, with spaces or tabs between words. A word that starts with `#` begins a comment.
+- Both are UTF-8, with spaces or tabs between words. A word that starts with `#` begins a comment,
+  so don't give an edit a name like `#2`: its row wouldn't be checked.
+- **Lines** end in LF, CR LF or CR, and may start with a byte-order mark. A line with another kind
+  of break in it, or a mark further in, is refused, even if that's in a comment.
 - **The rate** comes first: `23.976`, `24`, `25`, `29.97`, `29.97df`, `30`, `48`, `50`, `59.94`,
   `59.94df` or `60`. Those with `df` are drop-frame, and `59.94df` skips labels 00 to 03. A reel that
-  the list uses has to be logged at the list's rate.
+  the list uses has to be logged at the list's rate. A file has one rate, but may repeat its rate
+  line, so logs can be joined end to end if each ends with a line break.
 - **Timecodes** are `HH:MM:SS:FF`. Drop-frame may also be written `HH:MM:SS;FF`.
 - **OUT is the frame after the last,** in lists, logs and the report. So entries are back to back
   when one's OUT is the other's IN.
@@ -103,9 +107,10 @@ Only tested:
 - Reading the command line, and that the command refuses no files but those that it can't read, that
   break the formats, or that are at the wrong rate.
 - Splitting text into lines. The proofs do that by the same library calls as the code, so a test
-  compares it with a model that reads a byte at a time.
+  compares it with a model that reads a byte at a time. Which other characters count as breaks is
+  tested against Unicode's tables, and joined logs against the same logs apart.
 - The heading above an edit's gaps, the wording of refusals, the file and line that they print, and
-  that the first mistake is the one that's shown.
+  that a file's first unreadable line is the one that's shown.
 - How many labels a second has, and how many are skipped, at rates other than 29.97df.
 - Whole reports, against two models, at all 11 rates. One ticks through labels at any time of day,
   and the other takes ranges of many hours. The example above is a test too.
