@@ -1,5 +1,5 @@
 // The claims take lines and words from std's functions. These tests find them a byte at a time.
-import extra/ucd/breaks
+import unicode
 
 // Each row as its line's number and its words.
 fn rows_of(text: Str) -> List<Text> {
@@ -55,11 +55,9 @@ test "the first mistake is the one that's reported" {
   expect blamed_line("\nrate 26\nbad") == 2
 }
 
-// Whether Unicode's own tables say that text has to go on a new line after this character.
+// By Unicode's own tables, that's any white space but a tab or a space of some width.
 fn forces_new_line(char: Char) -> Bool {
-  breaks.line_segments("a{char}b").any(part => {
-    part.break_kind is :mandatory and not part.text.ends_with("b")
-  })
+  unicode.trim("{char}").is_empty() and char != '\t' and unicode.category(char) != :space_separator
 }
 
 test "whatever starts a new line on screen, the row after it is read or its line is refused" {
