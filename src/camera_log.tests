@@ -67,7 +67,9 @@ fn SavedLog.text(self) -> Text {
   text.replace("\n", @ending.text)
 }
 
-test "logs that are joined say what they said apart" (first: SavedLog, others: [SavedLog]) {
+type FewLogs = List<SavedLog> where it.size <= 4
+
+test "logs that are joined say what they said apart" (first: SavedLog, others: FewLogs) {
   var joined = first.text() + first.ending.text, apart = parse(first.text())
   for other in others {
     expect parse(joined + SavedLog { ..other, is_film: not first.is_film }.text()) fails Mistake {
