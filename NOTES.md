@@ -1,25 +1,13 @@
 # Notes
 
 ## Open questions
-- **Can one reel hold the same timecode twice,** as when it's used on two days? An edit can't say
-  which day it means, so entries that overlap count as the same footage, and Monday's entry can fill
-  a gap in Tuesday's. Such a reel needs a name for each day. The alternative is to refuse overlaps.
-- **Is a range a long one, or a short one whose points were swapped?** Timecode wraps, so any two
-  points make a range in either order, and a swapped pair in a log would claim almost a whole day
-  and hide missing footage. So a range has to be shorter than 12 hours, whether or not it crosses
-  midnight. A longer recording can be logged as back-to-back entries. One of more than 12 hours
-  that's also swapped can't be told from a short one.
-- **What if a file gives a label that drop-frame skips?** No frame has that label, so the line is
-  refused. It isn't moved to the next frame, and it's never reported as missing footage.
-- **Is `#2 B001 10:00:00:00 10:00:01:00` an edit named `#2`, or a row that was commented out?** It's
-  taken as a comment, so the list can pass without it. The alternative is to refuse a comment that
-  reads as an edit unless a space follows its `#`.
-- **Should a file have to end with a line break?** It needn't. So if a log ends in a comment and no
-  line break, and one with no byte-order mark is joined on, that one's first line becomes part of
-  the comment. If that's its rate line, a log at the wrong rate isn't refused. Requiring the line
-  break would catch most such logs before they're joined, and most files that were cut short.
-- **Should reel names that look alike match?** They have to match byte for byte. A no-break space
-  after a name, or an accent that's encoded another way, makes a reel that's "in no log".
+- **Does an `M2` line reach lines below it that have the same number?** It's taken to give its speed
+  only to lines above it. One below plays at normal speed, or is refused if its lengths differ.
+- **Are `1` and `001` the same number in a CMX list?** They're taken to be, for blends and for `M2`.
+  The report shows each as it's written.
+- **Does the limit of 12 hours on a shot and its tail handle together apply without a speed?** It's
+  taken not to, since a plain list has no such limit, and the same cut has to read the same in both.
+  Nor does it apply to black or sound, which use no footage.
 
 ## Rules that must always hold
 1. An edit passes only if every frame that it needs, handles included, was recorded on its reel.
@@ -29,16 +17,50 @@
 5. A reel that runs through midnight is continuous.
 6. Both shots of a transition are checked for every frame of the blend.
 7. A line that I got wrong is pointed out. It's never skipped or guessed at.
+8. A CMX list passes only if every source frame that its picture plays, through blends and speed
+   changes, was recorded.
+9. The same cut lacks the same frames in either kind of list.
+10. No event line is ever skipped: it's checked, black, counted as sound, or refused.
 
 ## Other rules
-- Reel names match exactly, including case. Edit names are only shown, and may repeat.
+- Reel names match byte for byte, so case, a no-break space or an accent that's encoded another way
+  makes a reel that's "in no log". Edit names in a plain list are only shown, and may repeat.
+- Entries of one reel that overlap are the same footage, even if they're from different days. A reel
+  that's used on two days needs a name for each.
+- A label that drop-frame skips is refused in a file. It isn't moved to the next frame.
+- A file needn't end with a line break. If a log ends in a comment without one, the first line of a
+  log that's joined on becomes part of the comment, unless it has a byte-order mark.
 - A run stops at the first mistake that it finds, and then prints no report.
-- A list with no edits is refused, and so is a range with no frames, or a blend into the first edit.
-  A log with a rate and no rows is fine.
-- `;` in a timecode is refused unless the rate is drop-frame.
+- A plain list with no edits is refused, and so is one with a blend into the first edit. So is a
+  range with no frames, in a plain list or a log. A log with a rate and no rows is fine.
+- `;` in a timecode is refused unless the rate is drop-frame. There it's the last separator, or all
+  three.
 - A log at another rate is still read for mistakes, but is otherwise ignored if the list uses none
   of its reels.
 - The other kinds of line break, which are refused, are a vertical tab, a form feed, U+0085, U+2028
   and U+2029.
 - A file that isn't UTF-8 is refused as a whole, with no line number.
 - A gap that runs from a handle into the shot is reported as two ranges, one for each.
+- A CMX line may be indented, whatever its kind. Its keywords, `BL` and `BLACK` are in capitals.
+- A SPEED has a digit on both sides of any point, and no plus sign.
+- A blend that doesn't fit the line before it is blamed on its own line. Lengths that differ, or a
+  speed that uses 12 hours, are blamed on the event line, and not on an `M2`.
+
+## CMX rules that README.md doesn't give yet
+- A list whose first nonblank line starts with `TITLE:` is CMX 3600, and needs `--rate`. With a
+  plain list `--rate` is optional, and must match. Each `FCM:` line must agree with the rate.
+- Blank lines, and those that start with `TITLE:`, `*`, `>>>`, `AUD` or `EFFECTS NAME IS`, are
+  ignored. `#` starts no comment. Any line but those, an event line, `FCM:` or `M2` is refused.
+- Picture lines are checked, except on reel `BL` or `BLACK`. Black and sound need no footage, use no
+  reel, and their source points need only be timecodes. A list with no picture event is refused.
+- A dissolve or wipe makes one event with the `C` before it, which has its number and track and ends
+  where it starts. Only that `C` may have no record frames, and it plays on for the blend's length,
+  which is from 1 to the second line's record length.
+- Without a speed, a checked line's source and record lengths are equal. `M2` gives a speed to each
+  line with its reel and SOURCE-IN in the latest run of one number. There must be one, and none may
+  have a speed already.
+- At a speed, T record frames use T × |SPEED| ÷ labels per second source frames, rounded up, and at
+  least one unless T is 0. They start with SOURCE-IN, and run backwards if SPEED is negative. The
+  shot and tail handle together last under 12 hours.
+- The report has a paragraph for each line that lacks footage. It counts picture events as edits,
+  and ends with a count of any sound events.
