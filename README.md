@@ -51,7 +51,7 @@ A log has a row of `REEL IN OUT` for each recording, in any order. A reel may be
   `59.94df` or `60`. Those with `df` are drop-frame, and `59.94df` skips labels 00 to 03. A reel that
   the list uses has to be logged at the list's rate. A file has one rate, but may repeat its rate
   line, so logs can be joined end to end if each ends with a line break.
-- **Timecodes** are `HH:MM:SS:FF`. Drop-frame may also be written `HH:MM:SS;FF`.
+- **Timecodes** are `HH:MM:SS:FF`. Drop-frame may also be written `HH:MM:SS;FF` or `HH;MM;SS;FF`.
 - **OUT is the frame after the last,** in lists, logs and the report. So entries are back to back
   when one's OUT is the other's IN.
 - **An OUT before its IN** runs through midnight.

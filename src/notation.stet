@@ -23,13 +23,13 @@ spec fn has_two_digits(text: [u8], at: Int, number: Int) -> Bool {
     and Int(ones) == Int('0') + number % 10
 }
 
-// The text is the label as HH:MM:SS:FF, or as HH:MM:SS;FF if that's allowed.
+// The text is the label as HH:MM:SS:FF, or as HH:MM:SS;FF or HH;MM;SS;FF if those are allowed.
 spec fn spells(text: [u8], label: Label, allows_semicolon: Bool) -> Bool {
   text.size == 11
     and has_two_digits(text, 0, label.hours)
-    and text[2] == ':'
+    and (text[2] == ':' or (text[2] == ';' and text[8] == ';'))
     and has_two_digits(text, 3, label.minutes)
-    and text[5] == ':'
+    and text[5] == text[2]
     and has_two_digits(text, 6, label.seconds)
     and (text[8] == ':' or (text[8] == ';' and allows_semicolon))
     and has_two_digits(text, 9, label.frames)
@@ -89,14 +89,15 @@ pub fn show_frame(rate: Rate, frame: Int) -> Text {
   "{clock}{if rate.is_drop_frame() { ";" } else { ":" }}{label.frames.zero_pad(2)}"
 }
 
-// Parses HH:MM:SS:FF or HH:MM:SS;FF.
+// Parses HH:MM:SS:FF, HH:MM:SS;FF or HH;MM;SS;FF.
 fn parse_label(text: [u8]) -> Label? {
   claim if result is some(label) { spells(text, label, true) }
   claim every label: Label {
     if spells(text, label, true) { result == label }
   }
 
-  if text.size != 11 or text[2] != ':' or text[5] != ':' or text[8] is not ':' | ';' { return none }
+  if text.size != 11 { return none }
+  if (text[2], text[5], text[8]) is not (':', ':', ':' | ';') | (';', ';', ';') { return none }
   Label {
     hours: try Hours.of(try text[0..2].parse_digits(10)),
     minutes: try Sixtieths.of(try text[3..5].parse_digits(10)),

@@ -21,6 +21,14 @@ test "skipped labels add no frames to a range, with either separator" {
   expect read_range(:ntsc_30, "00:00:59:29", "00:01:00:02").size() == 3
 }
 
+test "drop-frame may be written with three semicolons, and no other rate may" {
+  expect read_range(:drop_30, "00;00;59;29", "00;01;00;02") == Span { start: 1799, end: 1800 }
+  expect read_range(:drop_60, "00:00:59;59", "00;01;00;04").size() == 1
+  expect refusal(:drop_30, "00;00;00;00", "00;01;00;01").contains("a label that drop-frame skips")
+  expect refusal(:ntsc_30, "00;00;00;00", "00:00:01:00")
+    == "00;00;00;00 is written as drop-frame, but the rate is 29.97"
+}
+
 test "a range may cross midnight, or end on it" {
   expect read_range(:whole_25, "23:59:59:00", "00:00:01:00").size() == 50
   expect read_range(:whole_25, "23:59:59:00", "00:00:00:00").size() == 25
@@ -59,6 +67,9 @@ test "a malformed timecode is refused" {
     "1:00:00:00",
     "00:00:00:000",
     "00;00:00:00",
+    "00;00;00:00",
+    "00;00:00;00",
+    "00:00;00;00",
     "00:00:00.00",
     "+1:00:00:00",
     "é:00:00:00",
