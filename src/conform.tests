@@ -1,5 +1,7 @@
+import ./edit_list
+
 fn verdicts(list: Str, logs: [Str]) -> List<Verdict> {
-  check(edit_list.parse(list), logs.map(log => camera_log.parse(log)))
+  check(edit_list.parse(list).timeline(), logs.map(log => camera_log.parse(log)))
 }
 
 test "an edit may run from one log's entry into another's, over skipped labels" {

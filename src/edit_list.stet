@@ -4,8 +4,9 @@ import ./rows {
   Mistake, Row, follows_layout, has_stray_break, is_blank, is_row, lines_of, opens_with,
   row_indexes, states_rate, words_of,
 }
-import ./spans { Span }
+import ./spans { Span, holds }
 import ./timecode { Rate }
+import ./timeline { Clip, Timeline }
 import ./transition { Transition, names_transition }
 
 // `opening` is the transition into this shot from the one before.
@@ -52,7 +53,7 @@ spec fn is_sound(line: [u8], rate: Rate) -> Bool {
 }
 
 // The transition out of the shot at this position.
-pub fn closing(edits: [Edit], at: Size) -> Transition {
+fn closing(edits: [Edit], at: Size) -> Transition {
   if edits.get(at + 1) is some(next) { next.opening } else { transition.cut }
 }
 
@@ -133,4 +134,57 @@ pub fn parse(text: Str) -> EditList {
 
   contents = read_edits(text)
   EditList(contents.rate, contents.items)
+}
+
+// The edit at this position needs its shot, and a handle for the transition at each end.
+spec fn is_clip_of(edits: [Edit], at: Int, clip: Clip) -> Bool {
+  item = edits[at]
+  tail = if at + 1 < edits.size { edits[at + 1].opening.after_cut } else { 0 }
+  clip.name == item.name
+    and clip.line == item.line
+    and clip.edit_line == item.line
+    and clip.reel == item.reel
+    and clip.shot == item.shot
+    and every frame: Int {
+      holds(clip.head_handle, frame)
+          == (item.shot.start - item.opening.before_cut <= frame < item.shot.start)
+        and holds(clip.tail_handle, frame) == (item.shot.end <= frame < item.shot.end + tail)
+    }
+}
+
+pub spec fn EditList.is_played_by(self, played: Timeline) -> Bool {
+  played.rate == @rate
+    and played.edit_count == @edits.size
+    and played.clips.size == @edits.size
+    and every at, clip in played.clips { is_clip_of(@edits, at, clip) }
+}
+
+fn EditList.clip(self, at: Size) -> Clip {
+  require at < @edits.size
+  claim is_clip_of(@edits, at, result) and result.fits(@rate)
+
+  item = @edits[at]
+  Clip {
+    name: item.name,
+    line: item.line,
+    edit_line: item.line,
+    reel: item.reel,
+    head_handle: spans.between(item.shot.start - item.opening.before_cut, item.shot.start),
+    shot: item.shot,
+    tail_handle: spans.between(item.shot.end, item.shot.end + closing(@edits, at).after_cut),
+  }
+}
+
+pub fn EditList.timeline(self) -> Timeline {
+  claim @is_played_by(result)
+
+  // Two neighbors each need a picture for every moment of the blend between them.
+  claim every at in 1..@edits.size {
+    every offset in -@edits[at].opening.before_cut..@edits[at].opening.after_cut {
+      result.clips[at - 1].needs(@edits[at - 1].shot.end + offset)
+        and result.clips[at].needs(@edits[at].shot.start + offset)
+    }
+  }
+
+  Timeline(@rate, List.filled_by(@edits.size, at => @clip(at)), @edits.size)
 }

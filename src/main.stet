@@ -11,6 +11,7 @@ import ./conform { Verdict, has_all_footage }
 import ./edit_list { EditList, lists }
 import ./report
 import ./rows { Mistake }
+import ./timeline { Timeline }
 
 const exit_missing_footage: u8 = 1
 const exit_bad_input: u8 = 2
@@ -37,11 +38,23 @@ fn read_file<T: Owned>(file: cli.File, parse: fn(Str) -> T fails Mistake) -> T {
   }
 }
 
+spec fn describes(text: [u8], played: Timeline) -> Bool {
+  any list: EditList {
+    lists(text, list.rate, list.edits) and list.is_played_by(played)
+  }
+}
+
+fn read_list(text: Str) -> Timeline {
+  claim if succeeds { describes(text, result) }
+
+  edit_list.parse(text).timeline()
+}
+
 // Reads the list, and every log, from the files that the command line names.
-fn read_files(options: Options) -> (EditList, List<CameraLog>) {
+fn read_files(options: Options) -> (Timeline, List<CameraLog>) {
   claim if succeeds {
     any io.read_text(path, _) returned text {
-      path == options.list.path() and lists(text, result.0.rate, result.0.edits)
+      path == options.list.path() and describes(text, result.0)
     }
   }
 
@@ -53,13 +66,13 @@ fn read_files(options: Options) -> (EditList, List<CameraLog>) {
     }
   }
 
-  list = read_file(options.list, text => edit_list.parse(text))
+  list = read_file(options.list, text => read_list(text))
   var logs = List<CameraLog>()
   for file in options.logs { logs.push(read_file(file, text => camera_log.parse(text))) }
   (list, logs)
 }
 
-fn check_files(options: Options) -> (EditList, List<Verdict>) {
+fn check_files(options: Options) -> (Timeline, List<Verdict>) {
   (list, logs) = read_files(options)
   verdicts = conform.check(list, logs) catch wrong {
     rates = "is logged at {logs[wrong.log].rate.title}, but the list is at {list.rate.title}"

@@ -1,10 +1,10 @@
 // Writes the verdicts for a person to read.
 import printf
 import ./conform { Verdict }
-import ./edit_list { Edit, EditList }
 import ./notation { show_frame, shown }
 import ./spans { Span }
 import ./timecode { Rate }
+import ./timeline { Clip, Timeline }
 
 spec fn counted(count: Int, noun: [u8]) -> [u8] {
   decimal_with_commas(count) + " " + if count == 1 { noun } else { noun + "s" }
@@ -23,30 +23,45 @@ spec fn lines_for(rate: Rate, verdict: Verdict) -> [u8] {
     + verdict.tail_handle.flat_map(gap => line_for(rate, gap, "tail handle"))
 }
 
-spec fn summary(verdicts: [Verdict]) -> [u8] {
-  failed = verdicts.count(verdict => not verdict.passes())
-  total = counted(verdicts.size, "edit")
+// The edits that have a clip that doesn't pass, each by the line on which it starts.
+fn failed_edits(list: Timeline, verdicts: [Verdict]) -> Set<Int> {
+  require verdicts.size == list.clips.size
+  claim every line: Int {
+    result.has(line)
+      == any at, clip in list.clips { clip.edit_line == line and not verdicts[at].passes() }
+  }
+
+  var failed = Set<Int>()
+  for at, verdict in verdicts {
+    if not verdict.passes() { failed.add(list.clips[at].edit_line) }
+  }
+
+  failed
+}
+
+spec fn summary(list: Timeline, failed: Int) -> [u8] {
+  total = counted(list.edit_count, "edit")
   if failed == 0 { return "OK: no footage is missing from " + total + ".\n" }
   "FAILED: footage is missing from " + decimal_with_commas(failed) + " of " + total + ".\n"
 }
 
-// A paragraph for each edit that doesn't pass, in order.
-spec fn paragraphs(list: EditList, verdicts: [Verdict]) -> [u8] {
-  require verdicts.size <= list.edits.size
+// A paragraph for each clip that doesn't pass, in order.
+spec fn paragraphs(list: Timeline, verdicts: [Verdict]) -> [u8] {
+  require verdicts.size <= list.clips.size
 
   last = verdicts.last() else return []
   at = verdicts.size - 1
   earlier = paragraphs(list, verdicts[..at])
   if last.passes() { return earlier }
-  earlier + heading(list.edits[at], last) + "\n" + lines_for(list.rate, last) + "\n"
+  earlier + heading(list.clips[at], last) + "\n" + lines_for(list.rate, last) + "\n"
 }
 
-fn heading(item: Edit, verdict: Verdict) -> Text {
+fn heading(clip: Clip, verdict: Verdict) -> Text {
   claim result.starts_with("E") and not result.bytes.has('\n')
 
   note = if verdict.is_reel_logged { "" } else { ", which is in no log," }
   printf.replace_control_chars(
-    "Edit {item.name} (line {item.line}) on reel {item.reel}{note} lacks:"
+    "Edit {clip.name} (line {clip.line}) on reel {clip.reel}{note} lacks:"
   )
 }
 
@@ -66,9 +81,9 @@ fn gap_lines(rate: Rate, gaps: [Span], part: Str) -> Text {
   lines
 }
 
-pub fn write(list: EditList, verdicts: [Verdict]) -> Text {
-  require verdicts.size == list.edits.size
-  claim result == paragraphs(list, verdicts) + summary(verdicts)
+pub fn write(list: Timeline, verdicts: [Verdict]) -> Text {
+  require verdicts.size == list.clips.size
+  claim result == paragraphs(list, verdicts) + summary(list, failed_edits(list, verdicts).size)
   claim result.starts_with("OK") == every verdict in verdicts { verdict.passes() }
 
   var text = ""
@@ -81,15 +96,15 @@ pub fn write(list: EditList, verdicts: [Verdict]) -> Text {
     }
 
     if verdict.passes() { continue }
-    text.add("{heading(list.edits[at], verdict)}\n")
+    text.add("{heading(list.clips[at], verdict)}\n")
     text.add(gap_lines(list.rate, verdict.head_handle, "head handle"))
     text.add(gap_lines(list.rate, verdict.shot, "shot"))
     text.add(gap_lines(list.rate, verdict.tail_handle, "tail handle"))
     text.add("\n")
   }
 
-  failed = verdicts.count(verdict => not verdict.passes())
-  total = verdicts.size.with_noun("edit")
+  failed = failed_edits(list, verdicts).size
+  total = list.edit_count.with_noun("edit")
   if failed == 0 { return "OK: no footage is missing from {total}.\n" }
   text + "FAILED: footage is missing from {failed.with_commas()} of {total}.\n"
 }

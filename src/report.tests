@@ -2,11 +2,12 @@
 // timecode arithmetic. It shares no code with the program.
 import tasks
 import ./camera_log
+import ./edit_list
 import ./rows
 import ./speeds { Speed }
 
 fn report_for(list_text: Str, log_texts: [Text]) -> Text {
-  list = edit_list.parse(list_text)
+  list = edit_list.parse(list_text).timeline()
   write(list, conform.check(list, log_texts.map(log => camera_log.parse(log))))
 }
 

@@ -20,6 +20,15 @@ pub fn Span.moved_by(self, frames: Int) -> Span {
 
 pub spec fn Span.has(self, frame: Int) -> Bool { @start <= frame < @end }
 
+// Returns none if there are no frames from `start` up to `end`.
+pub fn between(start: Frame, end: Frame) -> Span? {
+  claim every frame: Int { holds(result, frame) == (start <= frame < end) }
+
+  if start < end { Span { start, end } } else { none }
+}
+
+pub spec fn holds(part: Span?, frame: Int) -> Bool { part is some(span) and span.has(frame) }
+
 pub spec fn covers(spans: [Span], frame: Int) -> Bool {
   any span in spans { span.has(frame) }
 }

@@ -119,6 +119,6 @@ test "hours of footage match the model" (case: Case) {
     "Edit 2 (line 3) on reel A{note} lacks:\n{gaps}\nFAILED: footage is missing from 1 of 3 edits.\n"
   }
 
-  edits = edit_list.parse(list)
+  edits = edit_list.parse(list).timeline()
   expect report.write(edits, conform.check(edits, [camera_log.parse(log)])) == expected
 }
