@@ -1,4 +1,4 @@
-// conform EDL LOG...
+// conform [--rate RATE] EDL LOG...
 //
 // Reads the files, and turns the verdicts into a report and an exit code.
 must only panic explicitly
@@ -9,8 +9,10 @@ import system
 import ./camera_log { CameraLog }
 import ./conform { Verdict, has_all_footage }
 import ./edit_list { EditList, lists }
+import ./notation
 import ./report
 import ./rows { Mistake }
+import ./timecode { Rate }
 import ./timeline { Timeline }
 
 const exit_missing_footage: u8 = 1
@@ -20,13 +22,14 @@ const exit_lost_output: u8 = 3
 // Checks an edit decision list against camera logs, and reports the footage that each edit lacks.
 // Exits with 0 if nothing is missing, 1 if something is, and 2 if the input can't be checked.
 data Options {
+  rate: Text?,     // the list's rate, such as 24 or 29.97df
   list: cli.File,  // "rate 29.97df" or the like, then rows of EDIT REEL IN OUT [dissolve FRAMES]
   logs: LogFiles,  // a rate line, then rows of REEL IN OUT
 }
 
 type LogFiles = List<cli.File> where it.size > 0
 
-Options is cli.Cli { list as "EDL", logs as "LOG" }
+Options is cli.Cli { rate as "--rate RATE", list as "EDL", logs as "LOG" }
 
 type BadInput { message: Text }
 
@@ -44,10 +47,22 @@ spec fn describes(text: [u8], played: Timeline) -> Bool {
   }
 }
 
-fn read_list(text: Str) -> Timeline {
+fn read_list(text: Str, given: Rate?) -> Timeline {
   claim if succeeds { describes(text, result) }
+  claim if succeeds and given is some(rate) { result.rate == rate }
 
-  edit_list.parse(text).timeline()
+  list = edit_list.parse(text)
+  if given is some(rate) and rate != list.rate {
+    message = "the list is at {list.rate.title}, but --rate is {rate.title}"
+    fail Mistake { line: none, message }
+  }
+
+  list.timeline()
+}
+
+fn given_rate(options: Options) -> Rate? {
+  title = try options.rate
+  notation.read_rate(title) catch problem { fail BadInput { message: "--rate: {problem.message}" } }
 }
 
 // Reads the list, and every log, from the files that the command line names.
@@ -66,7 +81,10 @@ fn read_files(options: Options) -> (Timeline, List<CameraLog>) {
     }
   }
 
-  list = read_file(options.list, text => read_list(text))
+  claim if succeeds and options.rate is some(title) { title == result.0.rate.title }
+
+  given = given_rate(options)
+  list = read_file(options.list, text => read_list(text, given))
   var logs = List<CameraLog>()
   for file in options.logs { logs.push(read_file(file, text => camera_log.parse(text))) }
   (list, logs)

@@ -103,6 +103,24 @@ test "input that can't be checked exits with 2, and says where" with scenarios {
   })
 }
 
+test "--rate has to be the list's own" with scenarios {
+  with_tool(() => {
+    plain = run_on(one_edit, one_recording)
+    expect run_command("--rate 25 cut.edl day.log") == plain
+    expect run_command("--rate 24 cut.edl day.log")
+      == refused("cut.edl: the list is at 25, but --rate is 24")
+    expect run_command("--rate 26 cut.edl day.log") == refused(
+      "--rate: '26' isn't one of the rates 23.976, 24, 25, 29.97, 29.97df, 30, 48, 50, 59.94, "
+        + "59.94df, 60"
+    )
+
+    // These two count their frames alike, but aren't the same rate.
+    write_file("cut.edl", "rate 24\n1 A 10:00:00:00 10:00:01:00")
+    expect run_command("--rate 23.976 cut.edl day.log")
+      == refused("cut.edl: the list is at 24, but --rate is 23.976")
+  })
+}
+
 test "every log is read, and a refusal names the one at fault" with scenarios {
   with_tool(() => {
     write_file("cut.edl", one_edit)
