@@ -1,4 +1,4 @@
-// Reads an edit decision list, whose rows are `EDIT REEL IN OUT [TRANSITION]`.
+// Reads a plain edit decision list, whose rows are `EDIT REEL IN OUT [TRANSITION]`.
 import ./notation { Problem, is_range, names_range }
 import ./rows {
   Mistake, Row, follows_layout, has_stray_break, is_blank, is_row, lines_of, opens_with,
@@ -155,6 +155,7 @@ spec fn is_clip_of(edits: [Edit], at: Int, clip: Clip) -> Bool {
 pub spec fn EditList.is_played_by(self, played: Timeline) -> Bool {
   played.rate == @rate
     and played.edit_count == @edits.size
+    and played.sound_event_count == 0
     and played.clips.size == @edits.size
     and every at, clip in played.clips { is_clip_of(@edits, at, clip) }
 }
@@ -186,5 +187,5 @@ pub fn EditList.timeline(self) -> Timeline {
     }
   }
 
-  Timeline(@rate, List.filled_by(@edits.size, at => @clip(at)), @edits.size)
+  Timeline(@rate, List.filled_by(@edits.size, at => @clip(at)), @edits.size, sound_event_count: 0)
 }

@@ -7,6 +7,7 @@ import cli
 import io
 import system
 import ./camera_log { CameraLog }
+import ./cmx
 import ./conform { Verdict, has_all_footage }
 import ./edit_list { EditList, lists }
 import ./notation
@@ -22,8 +23,9 @@ const exit_lost_output: u8 = 3
 // Checks an edit decision list against camera logs, and reports the footage that each edit lacks.
 // Exits with 0 if nothing is missing, 1 if something is, and 2 if the input can't be checked.
 data Options {
-  rate: Text?,     // the list's rate, such as 24 or 29.97df
-  list: cli.File,  // "rate 29.97df" or the like, then rows of EDIT REEL IN OUT [dissolve FRAMES]
+  rate: Text?,  // the list's rate, such as 24 or 29.97df, which a CMX list needs
+  // CMX 3600, or a line like "rate 24" and rows of EDIT REEL IN OUT [dissolve FRAMES]
+  list: cli.File,
   logs: LogFiles,  // a rate line, then rows of REEL IN OUT
 }
 
@@ -50,6 +52,12 @@ spec fn describes(text: [u8], played: Timeline) -> Bool {
 fn read_list(text: Str, given: Rate?) -> Timeline {
   claim if succeeds { describes(text, result) }
   claim if succeeds and given is some(rate) { result.rate == rate }
+
+  if cmx.is_cmx(text) {
+    rate = given
+      else fail Mistake { line: none, message: "a CMX list needs a rate, as in --rate 24" }
+    return cmx.parse(text, rate)
+  }
 
   list = edit_list.parse(text)
   if given is some(rate) and rate != list.rate {

@@ -177,6 +177,52 @@ test "a report that's lost exits with 3" with scenarios {
   })
 }
 
+fn run_at(rate: Str, list: Str, log: Str) -> CommandResult {
+  write_file("cut.edl", list)
+  write_file("day.log", log)
+  run_command("--rate {rate} cut.edl day.log")
+}
+
+const ten_minutes = "rate 24\nA001 10:00:00:00 10:10:00:00\n"
+
+test "a CMX list needs --rate, and has to agree with it" with scenarios {
+  event = "001  A001  V  C  10:00:00:00 10:00:02:00 01:00:00:00 01:00:02:00\n"
+  with_tool(() => {
+    expect run_at("24", "TITLE: ONE\n{event}", ten_minutes)
+      == CommandResult { stdout: "OK: no footage is missing from 1 edit.\n" }
+    expect run_on("TITLE: NO RATE\n{event}", ten_minutes)
+      == refused("cut.edl: a CMX list needs a rate, as in --rate 24")
+    log = "rate 29.97\nA001 10:00:00:00 10:10:00:00\n"
+    expect run_at("29.97", "TITLE: WRONG COUNT\nFCM: DROP FRAME\n{event}", log)
+      == refused("cut.edl:2: the list is DROP FRAME, but --rate is 29.97")
+  })
+}
+
+test "black and sound use no reel, so it may be logged at another rate" with scenarios {
+  points = "10:00:00:00 10:00:02:00 01:00:00:00 01:00:02:00"
+  list = "TITLE:\n1 BL V C {points}\n2 A001 A C {points}\n"
+  log = "{ten_minutes}BL 10:00:00:00 10:10:00:00"
+  stdout = "OK: no footage is missing from 1 edit.\nNot checked: 1 sound event.\n"
+  with_tool(() => {
+    expect run_at("25", list, log) == CommandResult { stdout }
+    expect run_at("25", "{list}3 A001 V C {points}", log)
+      == refused("day.log: reel A001 is logged at 24, but the list is at 25")
+  })
+}
+
+test "an event whose M2 line was lost is refused" with scenarios {
+  list = """
+    TITLE: LOST SPEED
+    001  A001  V  C  10:00:00:00 10:00:02:00 01:00:00:00 01:00:02:00
+    002  A001  V  C  10:01:00:00 10:01:04:00 01:00:02:00 01:00:04:00
+    """
+  with_tool(() => {
+    expect run_at("24", list, ten_minutes) == refused(
+      "cut.edl:3: the source has 96 frames, but the record has 48, and no M2 gives a speed"
+    )
+  })
+}
+
 const readme: [u8] = embed "../README.md"
 const example_list: [u8] = embed "../examples/night.edl"
 const example_log: [u8] = embed "../examples/night.log"

@@ -1,6 +1,6 @@
-// How rates, timecodes and ranges are written, in both formats and in the report.
+// How rates, timecodes and ranges are written, in every format and in the report.
 import ./spans { Span }
-import ./timecode { Hours, Label, Rate, Sixtieths }
+import ./timecode { FrameOfDay, Hours, Label, Rate, Sixtieths }
 
 // What's wrong with a piece of input, in words for the person who wrote it.
 pub data Problem { message: Text }
@@ -130,6 +130,20 @@ fn read_label(rate: Rate, text: Str) -> Label {
   }
 
   label
+}
+
+// The text is the timecode of this frame of the first day.
+pub spec fn names_point(text: [u8], rate: Rate, frame: Int) -> Bool {
+  0 <= frame < rate.per_day() and names_frame(text, rate, frame)
+}
+
+pub fn read_frame(rate: Rate, text: Str) -> FrameOfDay {
+  claim if succeeds { names_point(text, rate, result) }
+  claim every frame: Int {
+    if names_point(text, rate, frame) { succeeds and result == frame }
+  }
+
+  rate.frame_of(read_label(rate, text))
 }
 
 // The frames from one label up to the other, through midnight if `end` is earlier. Returns none if

@@ -45,6 +45,11 @@ spec fn summary(list: Timeline, failed: Int) -> [u8] {
   "FAILED: footage is missing from " + decimal_with_commas(failed) + " of " + total + ".\n"
 }
 
+spec fn sound_line(count: Int) -> [u8] {
+  if count == 0 { return [] }
+  "Not checked: " + counted(count, "sound event") + ".\n"
+}
+
 // A paragraph for each clip that doesn't pass, in order.
 spec fn paragraphs(list: Timeline, verdicts: [Verdict]) -> [u8] {
   require verdicts.size <= list.clips.size
@@ -83,7 +88,10 @@ fn gap_lines(rate: Rate, gaps: [Span], part: Str) -> Text {
 
 pub fn write(list: Timeline, verdicts: [Verdict]) -> Text {
   require verdicts.size == list.clips.size
-  claim result == paragraphs(list, verdicts) + summary(list, failed_edits(list, verdicts).size)
+  claim result
+    == paragraphs(list, verdicts)
+      + summary(list, failed_edits(list, verdicts).size)
+      + sound_line(list.sound_event_count)
   claim result.starts_with("OK") == every verdict in verdicts { verdict.passes() }
 
   var text = ""
@@ -105,6 +113,15 @@ pub fn write(list: Timeline, verdicts: [Verdict]) -> Text {
 
   failed = failed_edits(list, verdicts).size
   total = list.edit_count.with_noun("edit")
-  if failed == 0 { return "OK: no footage is missing from {total}.\n" }
-  text + "FAILED: footage is missing from {failed.with_commas()} of {total}.\n"
+  if failed == 0 {
+    text.add("OK: no footage is missing from {total}.\n")
+  } else {
+    text.add("FAILED: footage is missing from {failed.with_commas()} of {total}.\n")
+  }
+
+  if list.sound_event_count > 0 {
+    text.add("Not checked: {list.sound_event_count.with_noun("sound event")}.\n")
+  }
+
+  text
 }

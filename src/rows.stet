@@ -1,4 +1,5 @@
-// What both formats share: a rate line, then a row of words on each line, with comments.
+// How every file is split into lines, and what plain lists and logs share: a rate line, then a row
+// of words on each line, with comments.
 import ./notation { Problem }
 import ./timecode { Rate }
 
@@ -33,12 +34,26 @@ pub fn has_stray_break(line: [u8]) -> Bool {
   )
 }
 
-fn describe_stray_break(line: Str) -> Text {
-  if line.contains("\u{feff}") {
+pub fn refuse_stray_break(content: Str, line: Int) {
+  claim fails == has_stray_break(content)
+  claim if fails mistake { mistake.line == line }
+
+  if not has_stray_break(content) { return }
+  message = if content.contains("\u{feff}") {
     "a joined file starts inside this line: put a line break before it"
   } else {
     "the line has a break in it that isn't LF, CR LF or CR: retype it"
   }
+
+  fail Mistake { line, message }
+}
+
+// Some editing systems end lines with CR alone. A comment mustn't swallow the rows after it.
+// Files that were joined may each start with a byte-order mark, and `lines` drops only the first.
+pub fn unify_breaks(text: Str) -> Text {
+  claim result.lines() == lines_of(text)
+
+  text.replace("\r\n", "\n").replace("\r", "\n").replace("\n\u{feff}", "\n")
 }
 
 pub spec fn is_blank(line: [u8]) -> Bool { words_of(line).size == 0 }
@@ -142,9 +157,7 @@ pub fn read_all<T: Owned + Equal>(text: Str, read_row: fn(Row) -> T fails Proble
     }
   }
 
-  // Some editing systems end lines with CR alone. A comment mustn't swallow the rows after it.
-  // Files that were joined may each start with a byte-order mark, and `lines` drops only the first.
-  unified = text.replace("\r\n", "\n").replace("\r", "\n").replace("\n\u{feff}", "\n")
+  unified = unify_breaks(text)
   var rate: Rate? = none, items = List<T>()
   prove unified.lines() == lines
   for index, content in unified.lines() {
@@ -164,10 +177,7 @@ pub fn read_all<T: Owned + Equal>(text: Str, read_row: fn(Row) -> T fails Proble
     }
 
     line = index + 1
-    if has_stray_break(content) {
-      fail Mistake { line, message: describe_stray_break(content) }
-    }
-
+    refuse_stray_break(content, line)
     words = words_before_comment(content)
     prove words == words_of(lines[index])
     prove lines[..index + 1][..index] == lines[..index]

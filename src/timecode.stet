@@ -31,11 +31,18 @@ fn Rate.per_ten_minutes(self) -> Int { 600 * @per_second - 9 * @skipped }
 
 pub const longest_day = 24 * 60 * 60 * 60
 
+pub type FrameOfDay = Int where 0 <= it < longest_day
+
 // The number of frames from one midnight to the next.
 pub fn Rate.per_day(self) -> Int {
   claim 2_000_000 <= result <= longest_day
 
   144 * @per_ten_minutes()
+}
+
+// Counts forwards, through midnight if `end` is the earlier time of day.
+pub fn Rate.frames_between(self, start: FrameOfDay, end: FrameOfDay) -> FrameOfDay {
+  (end - start).floor_mod(@per_day())
 }
 
 pub fn Rate.skips(self, label: Label) -> Bool {

@@ -30,13 +30,19 @@ pub spec fn Clip.fits(self, rate: Rate) -> Bool {
 pub type Timeline {
   pub readonly rate: Rate,
   pub readonly clips: List<Clip>,
-  pub readonly edit_count: Size,
+  pub readonly edit_count: Size,  // This includes black, which has no clips.
+  pub readonly sound_event_count: Size,
 }
   claim @edit_count > 0
   claim every clip in @clips { clip.fits(@rate) }
 
-pub fn Timeline.new(rate: Rate, take clips: List<Clip>, edit_count: Size) -> Timeline {
+pub fn Timeline.new(
+  rate: Rate,
+  take clips: List<Clip>,
+  edit_count: Size,
+  sound_event_count: Size,
+) -> Timeline {
   proved require edit_count > 0 and every clip in clips { clip.fits(rate) }
 
-  Timeline { rate, clips, edit_count }
+  Timeline { rate, clips, edit_count, sound_event_count }
 }

@@ -1,0 +1,134 @@
+import ./spans { Span }
+
+// The first of these lines is line 2.
+fn list_of(lines: [Str]) -> Timeline { parse("TITLE: TEST\n{lines.join("\n")}", :whole_25) }
+
+fn refusal(lines: [Str]) -> Text {
+  _ = list_of(lines) catch mistake { return "{mistake.line else 0}: {mistake.message}" }
+  "accepted"
+}
+
+const source = "00:00:04:00 00:00:05:00"
+const record = "01:00:00:00 01:00:01:00"
+const a_cut = "001 A V C 00:00:04:00 00:00:05:00 01:00:00:00 01:00:01:00"
+
+fn span(start: Int, end: Int) -> Span { Span { start, end } }
+
+test "a list is CMX if its first line that isn't blank starts with TITLE:" {
+  before = each("", "\u{feff}", " \t\r\n\n", "\r", "\u{feff}\n\u{feff}", "  ")
+  expect is_cmx("{before}TITLE:") and is_cmx("{before}TITLE:X\nrate 25")
+  other =
+    each("", "rate 25\nTITLE: X", "# TITLE: X\nTITLE: X", "TITLE X", "title: x", "* X\nTITLE:")
+  expect not is_cmx(before + other)
+}
+
+test "a picture line needs its source range, with any line ending" {
+  text = ["\u{feff}TITLE: #1", "", "007\t#A  V C {source} {record}"].join(each("\n", "\r\n", "\r"))
+  expect parse(text, :whole_25).clips == [
+    Clip {
+      name: "007",
+      line: 3,
+      edit_line: 3,
+      reel: "#A",
+      head_handle: none,
+      shot: span(100, 125),
+      tail_handle: none,
+    },
+  ]
+}
+
+test "the source and the record may each run through midnight" {
+  list = list_of(["1 A V C 23:59:59:24 00:00:00:02 23:59:59:23 00:00:00:01"])
+  expect list.clips[0].shot == span(2_159_999, 2_160_002)
+}
+
+test "picture is checked, black is only counted, and sound is counted apart" {
+  picture = each("V", "B", "A/V", "A2/V", "AA/V")
+  sound = each("A", "A2", "A3", "A4", "AA", "NONE")
+  list = list_of([
+    "1 A {picture} C {source} {record}",
+    "1 A {sound} C 10:00:00:00 09:00:00:00 {record}",
+    "2 BL {picture} C 00:00:00:00 00:00:00:00 {record}",
+    "3 BLACK {picture} C 10:00:00:00 09:00:00:00 {record}",
+    "4 BL {sound} C {source} {record}",
+    "5 bl {picture} C {source} {record}",
+  ])
+  expect list.clips.map(clip => clip.line) == [2, 7]
+  expect list.edit_count == 4 and list.sound_event_count == 2
+}
+
+test "a list needs a picture event, though black will do" {
+  expect refusal([]) == "0: the list has no picture events"
+  expect refusal(["1 A A C {source} {record}"]) == "0: the list has no picture events"
+  expect list_of(["1 BL V C {source} {record}"]).clips.is_empty()
+}
+
+test "notes are ignored" {
+  note = each("", " \t", "TITLE: 2", "*", "*X", " * X", ">>> X", "AUD 3", "EFFECTS NAME IS X")
+  expect list_of([note, a_cut, note]).clips.map(clip => clip.line) == [3]
+}
+
+test "any other line is refused" {
+  other = each(
+    "# a comment",
+    "#{a_cut}",
+    "{a_cut} # a comment",
+    "rate 25",
+    "SPLIT: AUDIO DELAY= 00:00:00:05",
+    ">> X",
+    "EFFECTS NAME",
+    "FCM:",
+    "FCM: NON DROP FRAME",
+    "FCM: NON-DROP FRAME {a_cut}",
+    "* note\u{2028}{a_cut}",
+    "\u{c}",
+    "TITLE: X\u{feff}{a_cut}",
+    "2",
+    "2a A V C {source} {record}",
+    "-2 A V C {source} {record}",
+    "2 A V C {source}",
+    "2 A A5 C {source} {record}",
+    "2 A v C {source} {record}",
+    "2 A V C 10 {source} {record}",
+    "2 A V K B {source} {record}",
+    "2 A V K 010 {source} {record}",
+    "2 A V KO 010 {source} {record}",
+  )
+  expect refusal([a_cut, other, a_cut]).starts_with("3: ")
+}
+
+test "each FCM line has to agree with the rate" {
+  rate = each(Rate.all)
+  modes = ["FCM: NON-DROP FRAME", "FCM: DROP FRAME"]
+  (right, wrong) = if rate.title.ends_with("df") {
+    (modes[1], modes[0])
+  } else {
+    (modes[0], modes[1])
+  }
+
+  expect parse("TITLE:\n{right}\n{a_cut}\n{right}", rate) succeeds
+  expect parse("TITLE:\n{right}\n{a_cut}\n{wrong}", rate) fails Mistake { line: 4, .. }
+}
+
+test "every line needs real timecodes and a record range, even black and sound" {
+  start = each("1 A V C", "1 BL V C", "1 A A C")
+  points = each(
+    "00:00:04:25 00:00:05:00 {record}",
+    "00:00:04:00 00:00:05;00 {record}",
+    "00:00:04:00 00:00:04:00 01:00:00:00 01:00:00:00",
+    "00:00:05:00 00:00:04:00 01:00:01:00 01:00:00:00",
+    "00:00:00:00 12:00:00:00 00:00:00:00 12:00:00:00",
+  )
+  expect refusal([a_cut, "{start} {points}"]).starts_with("3: ")
+  expect parse("TITLE:\n{start} 00;01;00;00 00;01;01;00 {record}", :drop_30) fails Mistake {
+    line: 2,
+    ..,
+  }
+}
+
+test "a checked line's source and record have the same length" {
+  expect refusal(["1 A V C 00:00:04:00 00:00:05:01 {record}"])
+    == "2: the source has 26 frames, but the record has 25, and no M2 gives a speed"
+  expect refusal(["1 A V C 00:00:04:00 00:00:04:24 {record}"]).starts_with("2: the source has 24")
+  expect refusal(["1 A V C 00:00:05:00 00:00:04:00 {record}"]).starts_with("2: the source has")
+}
