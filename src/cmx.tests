@@ -132,3 +132,84 @@ test "a checked line's source and record have the same length" {
   expect refusal(["1 A V C 00:00:04:00 00:00:04:24 {record}"]).starts_with("2: the source has 24")
   expect refusal(["1 A V C 00:00:05:00 00:00:04:00 {record}"]).starts_with("2: the source has")
 }
+
+// These may follow `a_cut`.
+const next_points = "00:00:08:00 00:00:09:00 01:00:01:00 01:00:02:00"
+const a_dissolve = "001 B V D 010 00:00:08:00 00:00:09:00 01:00:01:00 01:00:02:00"
+
+test "a blend is one edit, whose first line plays on for its length" {
+  number = each("001", "1", "00000000000000000000001")
+  kind = each("D 025", "D 25", "W000 25", "W119 025")
+  list = list_of([a_cut, "* a note", "FCM: NON-DROP FRAME", "{number} B V {kind} {next_points}"])
+  expect list.edit_count == 1
+  expect list.clips.map(
+    clip => (clip.line, clip.edit_line, clip.head_handle, clip.shot, clip.tail_handle)
+  ) == [(2, 2, none, span(100, 125), span(125, 150)), (5, 2, none, span(200, 225), none)]
+}
+
+test "only a blend's first line may have no frames" {
+  empty = "001 A V C 00:00:04:00 00:00:04:00 01:00:01:00 01:00:01:00"
+  first = list_of([empty, a_dissolve]).clips[0]
+  expect first.shot is none and first.tail_handle == span(100, 110)
+  expect refusal([empty]) == "2: the record is empty, and no dissolve or wipe follows"
+  expect refusal([empty, empty, a_dissolve]).starts_with("2: the record is empty")
+  expect refusal(["001 A V C {source} 01:00:01:00 01:00:01:00", a_dissolve])
+    .starts_with("2: the source has 25 frames, but the record has 0")
+  expect refusal([a_cut, "001 B V D 1 00:00:08:00 00:00:08:00 01:00:01:00 01:00:01:00"])
+    == "3: '1' isn't a length from 1 up to the record's 0 frames"
+}
+
+test "a blend follows a C with its number and track, that ends where it starts" {
+  before = each(
+    "* no event",
+    "002 A V C {source} {record}",
+    "010 A V C {source} {record}",
+    "001 A B C {source} {record}",
+    "001 A A C {source} {record}",
+    "001 A V C {source} 01:00:00:01 01:00:01:01",
+    "001 A V C {source} 00:59:59:24 01:00:00:24",
+  )
+  expect refusal([before, a_dissolve]).starts_with("3: a dissolve or wipe has to follow a C")
+  expect refusal([a_cut, "001 A A C {source} {record}", a_dissolve]).starts_with("4: a dissolve")
+  expect refusal([a_cut, a_dissolve, "001 C V D 010 {source} 01:00:02:00 01:00:03:00"])
+    .starts_with("4: a dissolve")
+}
+
+test "a blend that's misspelled, or too long for its line, is refused" {
+  start = each("001 B V", "001 BL V", "001 B A")
+  kind = each(
+    "D",
+    "D 0",
+    "D 26",
+    "D -1",
+    "D +1",
+    "D 1.5",
+    "D 1 1",
+    "D 99999999999999999999",
+    "d 10",
+    "W 10",
+    "W01 10",
+    "W0001 10",
+    "W00A 10",
+  )
+  expect refusal(["{start} C {source} {record}", "{start} {kind} {next_points}"]).starts_with("3: ")
+}
+
+test "blends of black or sound count once, and a fade out needs a tail handle" {
+  list = list_of([
+    a_cut,
+    "001 BL V D 010 {next_points}",
+    "002 S A C {source} {record}",
+    "002 S A W001 010 {next_points}",
+  ])
+  expect list.edit_count == 1 and list.sound_event_count == 1
+  expect list.clips.map(clip => clip.tail_handle) == [span(125, 135)]
+}
+
+test "a blend may start at midnight on the record" {
+  list = list_of([
+    "1 A V C {source} 23:59:59:00 00:00:00:00",
+    "1 B V D 5 {source} 00:00:00:00 00:00:01:00",
+  ])
+  expect list.edit_count == 1
+}

@@ -21,6 +21,7 @@ pub data EventLine {
   number: Text,
   reel: Text,
   track: Track,
+  blend_frames: FrameOfDay,  // The length of the dissolve or wipe into this line, or 0 for a cut.
   source_in: FrameOfDay,
   source_out: FrameOfDay,
   record_in: FrameOfDay,
@@ -33,6 +34,13 @@ pub type Line = note | event(EventLine)
 // Black and sound need no footage.
 pub fn EventLine.is_checked(self) -> Bool {
   @track.is_picture and @reel != "BL" and @reel != "BLACK"
+}
+
+pub fn EventLine.is_blend(self) -> Bool { @blend_frames > 0 }
+
+// Leading zeros make no difference.
+pub fn EventLine.shares_number(self, other: EventLine) -> Bool {
+  @number.trim_start_chars("0") == other.number.trim_start_chars("0")
 }
 
 pub fn EventLine.record_frames(self, rate: Rate) -> FrameOfDay {
@@ -65,23 +73,45 @@ fn read_track(word: Str) -> Track {
   fail Problem { message: "'{word}' isn't one of the tracks {titles}" }
 }
 
-fn read_event(words: [Str], line: Int, rate: Rate) -> EventLine {
-  [number, reel, track, "C", source_in, source_out, record_in, record_out] = words
-    else fail Problem { message: "expected NUMBER REEL TRACK C and four timecodes" }
+fn is_wipe(word: [u8]) -> Bool { word.size == 4 and word[0] == 'W' and is_digits(word[1..]) }
 
-  event = EventLine {
-    line,
-    number,
-    reel,
-    track: read_track(track),
-    source_in: notation.read_frame(rate, source_in),
-    source_out: notation.read_frame(rate, source_out),
-    record_in: notation.read_frame(rate, record_in),
-    record_out: notation.read_frame(rate, record_out),
+// Reads the words of a KIND, and returns the length of its blend, or 0 for a cut.
+fn read_kind(words: [Str], record_frames: FrameOfDay) -> FrameOfDay {
+  match words {
+    ["C"] => 0
+    [kind, length] if kind == "D" or is_wipe(kind) => {
+      if length.parse_digits(10) is some(frames) and 1 <= frames <= record_frames { return frames }
+      has = record_frames.with_noun("frame")
+      fail Problem { message: "'{length}' isn't a length from 1 up to the record's {has}" }
+    }
+    else => fail Problem { message: "'{words.join(" ")}' isn't C, D LENGTH or W001 LENGTH" }
+  }
+}
+
+fn read_event(words: [Str], line: Int, rate: Rate) -> EventLine {
+  if words.size < 8 {
+    fail Problem { message: "expected NUMBER REEL TRACK KIND and four timecodes" }
   }
 
-  _ = notation.read_range(rate, record_in, record_out)
-  event
+  points = words.last_items(4)
+  source_in = notation.read_frame(rate, points[0])
+  source_out = notation.read_frame(rate, points[1])
+  record_in = notation.read_frame(rate, points[2])
+  record_out = notation.read_frame(rate, points[3])
+
+  // Whether the record may be empty depends on the next event line.
+  if record_in != record_out { _ = notation.read_range(rate, points[2], points[3]) }
+  EventLine {
+    line,
+    number: words[0],
+    reel: words[1],
+    track: read_track(words[2]),
+    blend_frames: read_kind(words[3..words.size - 4], rate.frames_between(record_in, record_out)),
+    source_in,
+    source_out,
+    record_in,
+    record_out,
+  }
 }
 
 pub fn parse(content: Str, line: Int, rate: Rate) -> Line {
