@@ -1,7 +1,8 @@
 // Reads a CMX 3600 list, and works out the source frames that its picture plays.
 import ./cmx_line { EventLine, Line }
+import ./motion { Speed }
 import ./rows { Mistake }
-import ./spans
+import ./spans { Span }
 import ./timecode { FrameOfDay, Rate }
 import ./timeline { Clip, Timeline }
 
@@ -29,9 +30,40 @@ fn read_lines(text: Str, rate: Rate) -> List<Line> {
   lines
 }
 
+// The speed of each event line that has one, by its line number.
+fn find_speeds(lines: [Line]) -> Map<Int, Speed> {
+  // The latest run of event lines is kept by reel and SOURCE-IN, since it may be the whole list.
+  var speeds = Map<Int, Speed>(), run = Map<(Text, Int), List<Int>>(), number = ""
+  for index, line in lines {
+    match line {
+      :note => {}
+      :event(event) => {
+        if event.bare_number() != number { (run, number) = (Map(), event.bare_number()) }
+        run.get_or_insert((event.reel, event.source_in), []).push(index + 1)
+      }
+      :speed(change) => {
+        targets = run.get((change.reel, change.source_in)) else fail Mistake {
+          line: index + 1,
+          message: "no line of the latest number has this reel and SOURCE-IN",
+        }
+
+        for target in targets {
+          if speeds.has(target) {
+            fail Mistake { line: index + 1, message: "line {target} has a speed already" }
+          }
+
+          speeds[target] = change.speed
+        }
+      }
+    }
+  }
+
+  speeds
+}
+
 fn can_blend(first: EventLine, second: EventLine) -> Bool {
   not first.is_blend()
-    and first.shares_number(second)
+    and first.bare_number() == second.bare_number()
     and first.track == second.track
     and first.record_out == second.record_in
 }
@@ -56,34 +88,60 @@ fn check_blends(events: [EventLine]) {
   }
 }
 
-fn clip_of(events: [EventLine], at: Size, rate: Rate) -> Clip {
-  require at < events.size
-
-  event = events[at]
+// How many source frames a line uses for its shot, and how many with its tail handle.
+fn source_frames(event: EventLine, tail: FrameOfDay, given: Speed?, rate: Rate) -> (Size, Size) {
   frames = event.record_frames(rate)
-  source_frames = rate.frames_between(event.source_in, event.source_out)
-  if source_frames != frames {
-    lengths = "{source_frames.with_noun("frame")}, but the record has {frames.with_commas()}"
+  if given is some(speed) {
+    with_tail = motion.frames_used(rate, speed, frames + tail)
+    if 2 * with_tail >= rate.per_day() {
+      fail Mistake { line: event.line, message: "at its speed, the source lasts 12 hours or more" }
+    }
+
+    return (motion.frames_used(rate, speed, frames), with_tail)
+  }
+
+  written = rate.frames_between(event.source_in, event.source_out)
+  if written != frames {
+    lengths = "{written.with_noun("frame")}, but the record has {frames.with_commas()}"
     fail Mistake { line: event.line, message: "the source has {lengths}, and no M2 gives a speed" }
   }
 
-  shot_end = event.source_in + frames
+  (frames, frames + tail)
+}
+
+// The source frames from `from` up to `to`, counting from SOURCE-IN in the direction of play.
+fn played(event: EventLine, is_reverse: Bool, from: Size, to: Size) -> Span? {
+  if is_reverse {
+    return spans.between(event.source_in + 1 - to, event.source_in + 1 - from)
+  }
+
+  spans.between(event.source_in + from, event.source_in + to)
+}
+
+fn clip_of(events: [EventLine], at: Size, given: Speed?, rate: Rate) -> Clip {
+  require at < events.size
+
+  event = events[at]
+  (shot, with_tail) = source_frames(event, tail_frames(events, at), given, rate)
+  is_reverse = given is some(speed) and speed < 0
   Clip {
     name: event.number,
     line: event.line,
     edit_line: if event.is_blend() { events[at - 1].line } else { event.line },
     reel: event.reel,
     head_handle: none,
-    shot: spans.between(event.source_in, shot_end),
-    tail_handle: spans.between(shot_end, shot_end + tail_frames(events, at)),
+    shot: played(event, is_reverse, 0, shot),
+    tail_handle: played(event, is_reverse, shot, with_tail),
   }
 }
 
-fn timeline_of(events: [EventLine], rate: Rate) -> Timeline {
+fn timeline_of(events: [EventLine], speeds: Map<Int, Speed>, rate: Rate) -> Timeline {
   check_blends(events)
   var clips = List<Clip>()
   for at, event in events {
-    if event.is_checked() { clips.push(clip_of(events, at, rate)) }
+    if event.is_checked() {
+      clips.push(clip_of(events, at, speeds.get(event.line), rate))
+    }
   }
 
   // Each event has exactly one C line.
@@ -99,5 +157,5 @@ fn timeline_of(events: [EventLine], rate: Rate) -> Timeline {
 pub fn parse(text: Str, rate: Rate) -> Timeline {
   lines = read_lines(text, rate)
   events = lines.filter_map(line => if line is :event(event) { event } else { none })
-  timeline_of(events, rate)
+  timeline_of(events, find_speeds(lines), rate)
 }

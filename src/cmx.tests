@@ -213,3 +213,82 @@ test "a blend may start at midnight on the record" {
   ])
   expect list.edit_count == 1
 }
+
+const doubled = "M2 A 050.0 00:00:04:00"
+
+fn shots(lines: [Str]) -> List<Span?> { list_of(lines).clips.map(clip => clip.shot) }
+
+fn parts_at(speed: Str, first_line: Str) -> (Span?, Span?) {
+  first = list_of([first_line, a_dissolve, "M2 A {speed} 00:00:04:00"]).clips[0]
+  (first.shot, first.tail_handle)
+}
+
+test "the shot is what the record uses, and the tail handle is what playing on adds" {
+  line = "001 A V C 00:00:04:00 {each("00:00:04:00", "00:00:05:00", "20:00:00:00")} {record}"
+  expect parts_at("050.0", line) == (span(100, 150), span(150, 170))
+  expect parts_at("12.5", line) == (span(100, 113), span(113, 118))
+  expect parts_at("-50", line) == (span(51, 101), span(31, 51))
+  expect parts_at(each("0", "-0", "0.001"), line) == (span(100, 101), none)
+}
+
+test "a first line with no frames starts its tail handle with SOURCE-IN" {
+  empty = "001 A V C {source} 01:00:01:00 01:00:01:00"
+  expect parts_at("50", empty) == (none, span(100, 120))
+  expect parts_at("-25", empty) == (none, span(91, 101))
+  expect parts_at("0", empty) == (none, span(100, 101))
+}
+
+test "M2 reaches each line of the latest run that has its reel and SOURCE-IN" {
+  others = ["1 B V C {source} {record}", "1 A V C {next_points}"]
+  expect shots([a_cut, others[0], "* a note", others[1], a_cut, doubled])
+    == [span(100, 150), span(100, 125), span(200, 225), span(100, 150)]
+  expect shots([a_cut, "2 A V C {source} {record}", a_cut, doubled])
+    == [span(100, 125), span(100, 125), span(100, 150)]
+  expect shots([a_cut, doubled, a_cut]) == [span(100, 150), span(100, 125)]
+  expect shots([a_cut, doubled, a_dissolve, "M2 B -25 00:00:08:00"])
+    == [span(100, 150), span(176, 201)]
+}
+
+test "M2 names a frame, however it's written" {
+  list = parse("TITLE:\n{a_cut}\nM2 A 0 00;00;04;00", :drop_30)
+  expect list.clips[0].shot == span(120, 121)
+}
+
+test "M2 is refused if it reaches no line, or one that has a speed" {
+  expect refusal([doubled, a_cut]) == "2: no line of the latest number has this reel and SOURCE-IN"
+  expect refusal([a_cut, each("M2 B 50 00:00:04:00", "M2 A 50 00:00:04:01")])
+    .starts_with("3: no line")
+  expect refusal([a_cut, "2 S A C {source} {record}", doubled]).starts_with("4: no line")
+  expect refusal([a_cut, doubled, doubled]) == "4: line 2 has a speed already"
+  expect refusal([a_cut, doubled, a_cut, doubled]) == "5: line 2 has a speed already"
+  expect refusal([a_cut, "2 S A C {source} {record}", "M2 S 0 00:00:04:00", "M2 S 0 00:00:04:00"])
+    == "5: line 3 has a speed already"
+}
+
+test "an M2 line that's misspelled is refused" {
+  line = each(
+    "M2",
+    "M2 A 50",
+    "{doubled} x",
+    "M2 A +50 00:00:04:00",
+    "M2 A 50 00:00:04:25",
+    "M2A 50 00:00:04:00",
+  )
+  expect refusal([a_cut, line]).starts_with("3: ")
+}
+
+test "at a speed, the shot and its tail handle last under 12 hours together" {
+  // At 100 times the normal speed, 12 hours take 10,800 record frames, or 7 minutes and 12 seconds.
+  fast = "M2 A {each("", "-")}2500 00:00:04:00"
+  first = "001 A V C {source} 00:52:49:10 01:00:01:00"
+  expect refusal([first, "001 B V D 9 {next_points}", fast]) == "accepted"
+  expect refusal([first, a_dissolve, fast]) == "2: at its speed, the source lasts 12 hours or more"
+}
+
+test "that limit isn't for black, sound or a line with no speed" {
+  hours = "00:00:00:00 11:00:00:00"
+  expect refusal(["1 BL V C {hours} {hours}", "M2 BL 9999 00:00:00:00"]) == "accepted"
+  expect refusal([a_cut, "2 S A C {hours} {hours}", "M2 S 9999 00:00:00:00"]) == "accepted"
+  expect refusal(["1 A V C {hours} {hours}", "1 B V D 900000 {hours} 11:00:00:00 22:00:00:00"])
+    == "accepted"
+}

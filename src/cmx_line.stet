@@ -1,4 +1,5 @@
 // Reads one line of a CMX 3600 list, without regard to the lines around it.
+import ./motion { Speed }
 import ./notation { Problem }
 import ./timecode { FrameOfDay, Rate }
 
@@ -28,8 +29,10 @@ pub data EventLine {
   record_out: FrameOfDay,
 }
 
+pub data SpeedLine { reel: Text, speed: Speed, source_in: FrameOfDay }
+
 // A note is any line that says nothing about an event.
-pub type Line = note | event(EventLine)
+pub type Line = note | event(EventLine) | speed(SpeedLine)
 
 // Black and sound need no footage.
 pub fn EventLine.is_checked(self) -> Bool {
@@ -38,10 +41,8 @@ pub fn EventLine.is_checked(self) -> Bool {
 
 pub fn EventLine.is_blend(self) -> Bool { @blend_frames > 0 }
 
-// Leading zeros make no difference.
-pub fn EventLine.shares_number(self, other: EventLine) -> Bool {
-  @number.trim_start_chars("0") == other.number.trim_start_chars("0")
-}
+// Leading zeros make no difference to a number.
+pub fn EventLine.bare_number(self) -> Str { @number.trim_start_chars("0") }
 
 pub fn EventLine.record_frames(self, rate: Rate) -> FrameOfDay {
   rate.frames_between(@record_in, @record_out)
@@ -114,6 +115,17 @@ fn read_event(words: [Str], line: Int, rate: Rate) -> EventLine {
   }
 }
 
+fn read_speed_line(words: [Str], rate: Rate) -> SpeedLine {
+  [_, reel, speed, source_in] = words
+    else fail Problem { message: "expected M2 REEL SPEED SOURCE-IN" }
+
+  SpeedLine {
+    reel,
+    speed: motion.read_speed(speed),
+    source_in: notation.read_frame(rate, source_in),
+  }
+}
+
 pub fn parse(content: Str, line: Int, rate: Rate) -> Line {
   if is_ignored(content) { return :note }
 
@@ -123,7 +135,8 @@ pub fn parse(content: Str, line: Int, rate: Rate) -> Line {
       check_frame_code_mode(words, rate)
       :note
     }
+    ["M2", ..] => :speed(read_speed_line(words, rate))
     [first, ..] if is_digits(first) => :event(read_event(words, line, rate))
-    else => fail Problem { message: "expected an event line, FCM: or a comment that starts with *" }
+    else => fail Problem { message: "expected an event line, M2, FCM: or a comment with *" }
   }
 }

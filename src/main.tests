@@ -309,6 +309,68 @@ test "a dissolve whose first line was lost is refused" with scenarios {
   })
 }
 
+test "fast, slow and frozen shots need the frames that they play" with scenarios {
+  list = """
+    TITLE: SPEEDS
+    001  A001  V  C  10:00:00:00 10:00:02:00 01:00:00:00 01:00:02:00
+    001  A001  A  C  10:00:00:00 10:00:02:00 01:00:00:00 01:00:02:00
+    M2   A001  048.0  10:00:00:00
+    002  A001  V  C  10:00:02:12 10:00:03:13 01:00:02:00 01:00:03:01
+    M2   A001  012.0  10:00:02:12
+    003  A001  V  C  10:00:02:23 10:00:03:00 01:00:03:01 01:00:08:01
+    M2   A001  000.0  10:00:02:23
+    004  S002  A2 C  09:00:00:00 09:00:05:00 01:00:03:01 01:00:08:01
+
+    """
+  log = """
+    rate 23.976
+    A001 10:00:00:00 10:00:03:00
+
+    """
+  stdout = """
+    Edit 001 (line 2) on reel A001 lacks:
+      10:00:03:00 10:00:04:00  24 frames of the shot
+
+    Edit 002 (line 5) on reel A001 lacks:
+      10:00:03:00 10:00:03:01  1 frame of the shot
+
+    FAILED: footage is missing from 2 of 3 edits.
+    Not checked: 2 sound events.
+
+    """
+  with_tool(() => {
+    expect run_at("23.976", list, log) == CommandResult { exit_code: 1, stdout }
+  })
+}
+
+test "a reversed shot's gaps read forwards, before its handle's" with scenarios {
+  list = """
+    TITLE: REVERSE
+    FCM: NON-DROP FRAME
+    001  A001  V  C      00:00:01:00 23:59:59:00 10:00:00:00 10:00:01:00
+    001  A002  V  D 010  12:00:00:00 12:00:02:00 10:00:01:00 10:00:03:00
+    M2   A001  -050.0  00:00:01:00
+
+    """
+  log = """
+    rate 25
+    A001 23:59:58:10 00:00:01:00
+    A002 12:00:00:00 12:00:02:00
+
+    """
+  stdout = """
+    Edit 001 (line 3) on reel A001 lacks:
+      00:00:01:00 00:00:01:01  1 frame of the shot
+      23:59:58:06 23:59:58:10  4 frames of the tail handle
+
+    FAILED: footage is missing from 1 of 1 edit.
+
+    """
+  with_tool(() => {
+    expect run_at("25", list, log) == CommandResult { exit_code: 1, stdout }
+  })
+}
+
 const readme: [u8] = embed "../README.md"
 const example_list: [u8] = embed "../examples/night.edl"
 const example_log: [u8] = embed "../examples/night.log"
