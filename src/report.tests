@@ -2,7 +2,9 @@
 // timecode arithmetic. It shares no code with the program.
 import tasks
 import ./camera_log
+import ./cmx
 import ./edit_list
+import ./notation
 import ./rows
 import ./speeds { Speed }
 
@@ -239,4 +241,206 @@ test "a shot and both of its handles may each last almost 12 hours" {
     FAILED: footage is missing from 1 of 3 edits.
 
     """
+}
+
+fn cmx_report_for(speed: Speed, list_text: Str, log: Str) -> Text {
+  list = cmx.parse(list_text, notation.read_rate(speed.title))
+  write(list, conform.check(list, [camera_log.parse(log)]))
+}
+
+// These ranges keep a shot and its handle inside the window, forwards or backwards.
+type SourceIn = Int where 14 <= it <= 25
+type RecordLength = Int where 0 <= it <= 4
+type Quarters = Int where -6 <= it <= 6
+type Nudge = Int where -1 <= it <= 1
+
+// In quarters of the normal speed, give or take a thousandth of a frame a second.
+data Motion { quarters: Quarters, nudge: Nudge }
+
+// No reel is black.
+data Take { reel: Reel?, first: SourceIn, length: RecordLength, motion: Motion? }
+data Event { is_sound: Bool, outgoing: Take, blend: RecordLength, incoming: Take }
+
+type Events = List<Event> where it.size <= 4
+
+// The event's lines, adjusted to what the format allows.
+fn takes_of(event: Event) -> List<Take> {
+  first = event.outgoing
+  if event.blend == 0 { return [Take { ..first, length: max(first.length, 1) }] }
+  var second = Take { ..event.incoming, length: max(event.incoming.length, event.blend) }
+  if are_twins(first, second) { second.motion = first.motion }
+  [first, second]
+}
+
+// One M2 line reaches both.
+fn are_twins(first: Take, second: Take) -> Bool {
+  first.reel == second.reel and first.first == second.first
+}
+
+fn thousandths(speed: Speed, motion: Motion?) -> Int {
+  given = motion else Motion { quarters: 4, nudge: 0 }
+  250 * speed.per_second * given.quarters + given.nudge
+}
+
+fn event_text(speed: Speed, labels: [Text], number: Int, event: Event) -> Text {
+  var text = "", speed_lines = List<Text>(), record_in = 18
+  for at, item in takes_of(event) {
+    reel = item.reel?.name else "BL"
+    kind = if at == 0 { "C" } else { "D {event.blend}" }
+    source_out = if item.motion is none { item.first + item.length } else { 0 }
+    points =
+      [item.first, source_out, record_in, record_in + item.length].map(point => labels[point])
+    text += "{number} {reel} {if event.is_sound { "AA" } else { "V" }} {kind} {points.join(" ")}\n"
+    record_in += item.length
+    if item.motion is not none {
+      written = (F64(thousandths(speed, item.motion)) / 1000.0).to_fixed(3)
+      speed_lines.push_unique("M2 {reel} {written} {labels[item.first]}\n")
+    }
+  }
+
+  text + speed_lines.join("")
+}
+
+// Plays the take a record frame at a time, and lists the source frames that the playhead enters.
+fn frames_played(speed: Speed, item: Take, record_frames: Int) -> List<Int> {
+  step = thousandths(speed, item.motion)
+  var frames = List<Int>(), playhead = 0
+  for _ in 0..record_frames {
+    playhead += step.abs()
+    while frames.is_empty() or frames.size * speed.per_second * 1000 < playhead {
+      frames.push(item.first + step.sign() * frames.size)
+    }
+  }
+
+  frames
+}
+
+fn gaps_among(labels: [Text], entries: [Entry], frames: [Int], part: Str) -> Text {
+  first = frames.min() else return ""
+  expected_gaps(labels, entries, first, first + frames.size, part)
+}
+
+fn compare_cmx_with_model(speed: Speed, scene: Scene, events: [Event], entries: [Entry]) {
+  labels = labels_around(speed, scene)
+  var list = "TITLE: MODEL\n", expected = "", failed = 0
+  for number, event in events {
+    size_before = expected.size
+    for at, item in takes_of(event) {
+      if event.is_sound { continue }
+      reel = item.reel else continue
+      own = entries.filter(entry => entry.reel == reel)
+      shot = frames_played(speed, item, item.length)
+      longer = frames_played(speed, item, item.length + if at == 0 { event.blend } else { 0 })
+      gaps = gaps_among(labels, own, shot, "shot")
+        + gaps_among(labels, own, longer[shot.size..], "tail handle")
+      if gaps.is_empty() { continue }
+      note = if own.is_empty() { ", which is in no log," } else { "" }
+      line = list.count("\n") + 1 + at
+      expected += "Edit {number} (line {line}) on reel {reel.name}{note} lacks:\n{gaps}\n"
+    }
+
+    if expected.size > size_before { failed += 1 }
+    list += event_text(speed, labels, number, event)
+  }
+
+  log = log_text(speed, labels, entries)
+  sound = events.count(event => event.is_sound)
+  if sound == events.size {
+    expect cmx_report_for(speed, list, log) fails rows.Mistake { line: none, .. }
+    return
+  }
+
+  total = (events.size - sound).with_noun("edit")
+  verdict = if failed == 0 {
+    "OK: no footage is missing from"
+  } else {
+    "FAILED: footage is missing from {failed} of"
+  }
+
+  last = if sound == 0 { "" } else { "Not checked: {sound.with_noun("sound event")}.\n" }
+  expect cmx_report_for(speed, list, log) == "{expected}{verdict} {total}.\n{last}"
+}
+
+test "a CMX list's report matches the model" (speed: Speed, events: Events, entries: [Entry]) {
+  for scene in hard_scenes { compare_cmx_with_model(speed, scene, events, entries) }
+}
+
+fn record_label(speed: Speed, frame: Int) -> Text {
+  "01:00:{(frame / speed.per_second).zero_pad(2)}:{(frame % speed.per_second).zero_pad(2)}"
+}
+
+// A CMX blend starts on its cut, so each cut moves back to where its blend starts. A shot that
+// blends out after it has blended in goes on in a line with no frames.
+fn as_cmx(speed: Speed, labels: [Text], shots: [Shot]) -> Text {
+  var text = "TITLE: THE SAME CUT\n", clock = 0
+  for at, shot in shots {
+    (before, after) = blend_into(shots, at)
+    (next_before, next_after) = blend_into(shots, at + 1)
+    first = shot.first - before
+    past = shot.first + shot.length - next_before
+    record_in = record_label(speed, clock)
+    clock += past - first
+    record_out = record_label(speed, clock)
+    points = "{labels[first]} {labels[past]} {record_in} {record_out}"
+    if before + after == 0 {
+      text += "{at + 1} {shot.reel.name} V C {points}\n"
+      continue
+    }
+
+    text += "{at} {shot.reel.name} V D {before + after} {points}\n"
+    if next_before + next_after > 0 {
+      text += "{at + 1} {shot.reel.name} V C {labels[past]} {labels[past]} {record_out} {record_out}\n"
+    }
+  }
+
+  text
+}
+
+// Each frame that a report lists, with its reel.
+fn lacking(report: Str, labels: [Text]) -> Set<Text> {
+  var frames = Set<Text>(), reel = ""
+  for line in report.lines() {
+    words = line.words().list()
+    if line.starts_with("Edit") { reel = words[6].trim_suffix(",") }
+    if not line.starts_with(" ") { continue }
+    [first, past] = words[..2].filter_map(word => labels.find_where(label => label == word))
+      else panic("a gap is outside the window")
+
+    for label in labels[first..past] { frames.add("{reel} {label}") }
+  }
+
+  frames
+}
+
+test "the same cut lacks the same frames in either kind of list" (
+  speed: Speed,
+  drawn: Shots,
+  entries: [Entry],
+) {
+  // Each shot is made long enough for its transitions.
+  var shots: List<Shot> = copy drawn
+  for at, edit shot in shots {
+    shot.length = max(shot.length, blend_into(drawn, at).1 + blend_into(drawn, at + 1).0)
+  }
+
+  for scene in hard_scenes {
+    labels = labels_around(speed, scene)
+    log = log_text(speed, labels, entries)
+    plain = report_for(list_text(speed, labels, shots), [log])
+    expect lacking(cmx_report_for(speed, as_cmx(speed, labels, shots), log), labels)
+      == lacking(plain, labels)
+  }
+}
+
+test "a damaged CMX list is reported on or refused" (position: u16, new_byte: u8?) {
+  list = """
+    TITLE: X
+    FCM: DROP FRAME
+    1 A V C 00;00;00;00 00:00:00;00 23:59:59;00 00:01:00;02
+    1 B V W001 999 00:00:00;00 00:09:00;04 00:01:00;02 00:10:00;04
+    M2 A -9999.999 00:00:00;00
+    """
+  log = "rate 29.97df\nA 23:00:00;00 00:00:00;00"
+  expect cmx_report_for(:drop, list, log) succeeds
+  _ = cmx_report_for(:drop, damaged(list, position, new_byte), log) catch _ { "refused" }
 }
