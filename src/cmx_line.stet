@@ -1,6 +1,6 @@
 // Reads one line of a CMX 3600 list, without regard to the lines around it.
-import ./motion { Speed }
-import ./notation { Problem }
+import ./motion { Speed, names_speed }
+import ./notation { Problem, names_point }
 import ./timecode { FrameOfDay, Rate }
 
 pub table Track | title: Str | is_picture: Bool {
@@ -48,13 +48,85 @@ pub fn EventLine.record_frames(self, rate: Rate) -> FrameOfDay {
   rate.frames_between(@record_in, @record_out)
 }
 
+spec fn is_comment(content: [u8]) -> Bool {
+  start = content.trim_start()
+  start.size == 0
+    or start.starts_with("TITLE:")
+    or start.starts_with("*")
+    or start.starts_with(">>>")
+    or start.starts_with("AUD")
+    or start.starts_with("EFFECTS NAME IS")
+}
+
+spec fn is_number(word: [u8]) -> Bool {
+  word.size > 0 and every byte in word { '0' <= byte <= '9' }
+}
+
+spec fn states_mode(words: [List<u8>], rate: Rate) -> Bool {
+  words.size == 3
+    and words[0] == "FCM:"
+    and (if rate.skipped > 0 { words[1] == "DROP" } else { words[1] == "NON-DROP" })
+    and words[2] == "FRAME"
+}
+
+spec fn names_kind(words: [List<u8>], blend_frames: Int) -> Bool {
+  if blend_frames == 0 { return words.size == 1 and words[0] == "C" }
+  words.size == 2
+    and (words[0] == "D"
+      or (words[0].size == 4 and words[0][0] == 'W' and is_number(words[0][1..])))
+    and words[1].parse_digits(10) == blend_frames
+}
+
+// The record lasts under 12 hours, and is no shorter than the blend.
+pub spec fn EventLine.has_valid_record(self, rate: Rate) -> Bool {
+  length = (@record_out - @record_in).floor_mod(rate.per_day())
+  @blend_frames <= length and 2 * length < rate.per_day()
+}
+
+spec fn names_event(words: [List<u8>], rate: Rate, event: EventLine) -> Bool {
+  words.size >= 8
+    and words[0] == event.number
+    and words[1] == event.reel
+    and words[2] == event.track.title
+    and names_kind(words[3..words.size - 4], event.blend_frames)
+    and names_point(words[words.size - 4], rate, event.source_in)
+    and names_point(words[words.size - 3], rate, event.source_out)
+    and names_point(words[words.size - 2], rate, event.record_in)
+    and names_point(words[words.size - 1], rate, event.record_out)
+    and event.has_valid_record(rate)
+}
+
+spec fn names_speed_line(words: [List<u8>], rate: Rate, change: SpeedLine) -> Bool {
+  words.size == 4
+    and words[1] == change.reel
+    and names_speed(words[2], change.speed)
+    and names_point(words[3], rate, change.source_in)
+}
+
+// This is what the content says, as the line with this number.
+pub spec fn Line.is_written_as(self, content: [u8], line: Int, rate: Rate) -> Bool {
+  if is_comment(content) { return self is :note }
+  words = content.word_list()
+  match self {
+    :note => states_mode(words, rate)
+    :event(event) => names_event(words, rate, event) and is_number(words[0]) and event.line == line
+    :speed(change) => names_speed_line(words, rate, change) and words[0] == "M2"
+  }
+}
+
 fn is_ignored(content: [u8]) -> Bool {
+  claim result == is_comment(content)
+
   start = content.trim_start()
   start.is_empty()
     or ["TITLE:", "*", ">>>", "AUD", "EFFECTS NAME IS"].any(prefix => start.starts_with(prefix))
 }
 
-fn is_digits(word: [u8]) -> Bool { not word.is_empty() and word.all(byte => byte.is_digit()) }
+fn is_digits(word: [u8]) -> Bool {
+  claim result == is_number(word)
+
+  not word.is_empty() and word.all(byte => byte.is_digit())
+}
 
 fn check_frame_code_mode(words: [Str], rate: Rate) {
   is_drop_frame = match words {
@@ -69,6 +141,11 @@ fn check_frame_code_mode(words: [Str], rate: Rate) {
 }
 
 fn read_track(word: Str) -> Track {
+  claim if succeeds { word == result.title }
+  claim every track: Track {
+    if word == track.title { succeeds and result == track }
+  }
+
   if Track.all.first_where(track => track.title == word) is some(found) { return found }
   titles = Track.all.map(track => track.title).join(", ")
   fail Problem { message: "'{word}' isn't one of the tracks {titles}" }
@@ -78,6 +155,11 @@ fn is_wipe(word: [u8]) -> Bool { word.size == 4 and word[0] == 'W' and is_digits
 
 // Reads the words of a KIND, and returns the length of its blend, or 0 for a cut.
 fn read_kind(words: [Str], record_frames: FrameOfDay) -> FrameOfDay {
+  claim if succeeds { names_kind(words, result) and result <= record_frames }
+  claim every frames in 0..=record_frames {
+    if names_kind(words, frames) { succeeds and result == frames }
+  }
+
   match words {
     ["C"] => 0
     [kind, length] if kind == "D" or is_wipe(kind) => {
@@ -90,6 +172,11 @@ fn read_kind(words: [Str], record_frames: FrameOfDay) -> FrameOfDay {
 }
 
 fn read_event(words: [Str], line: Int, rate: Rate) -> EventLine {
+  claim if succeeds { names_event(words, rate, result) and result.line == line }
+  claim every event: EventLine {
+    if names_event(words, rate, event) { succeeds and result == EventLine { ..event, line } }
+  }
+
   if words.size < 8 {
     fail Problem { message: "expected NUMBER REEL TRACK KIND and four timecodes" }
   }
@@ -116,6 +203,11 @@ fn read_event(words: [Str], line: Int, rate: Rate) -> EventLine {
 }
 
 fn read_speed_line(words: [Str], rate: Rate) -> SpeedLine {
+  claim if succeeds { names_speed_line(words, rate, result) }
+  claim every change: SpeedLine {
+    if names_speed_line(words, rate, change) { succeeds and result == change }
+  }
+
   [_, reel, speed, source_in] = words
     else fail Problem { message: "expected M2 REEL SPEED SOURCE-IN" }
 
@@ -127,6 +219,14 @@ fn read_speed_line(words: [Str], rate: Rate) -> SpeedLine {
 }
 
 pub fn parse(content: Str, line: Int, rate: Rate) -> Line {
+  claim if succeeds { result.is_written_as(content, line, rate) }
+  claim every written: Line {
+    if written.is_written_as(content, line, rate) { succeeds and result == written }
+  }
+
+  // Whatever else is on it, a line that starts with a digit is an event line or is refused.
+  claim if succeeds and content.trim_start().first() is some('0'..='9') { result is :event(_) }
+
   if is_ignored(content) { return :note }
 
   words = content.words().list()

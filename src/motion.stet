@@ -7,8 +7,28 @@ pub type Speed = Int where -9_999_999 <= it <= 9_999_999
 
 pub fn normal(rate: Rate) -> Speed { 1000 * rate.per_second }
 
-// Parses up to four digits, with an optional minus and up to three decimals.
+// The word is this speed, in up to four digits, with an optional minus and up to three decimals.
+pub spec fn names_speed(word: [u8], speed: Int) -> Bool {
+  (sign, unsigned) = if word.first() == '-' { (-1, word[1..]) } else { (1, word) }
+  (whole, decimals) = unsigned.cut('.')
+  digits = decimals else "0"
+  whole.size <= 4
+    and digits.size <= 3
+    and whole.parse_digits(10) is some(units)
+    and digits.parse_digits(10) is some(fraction)
+    and speed
+      == sign * (
+        1000 * units + match digits.size {
+          1 => 100 * fraction
+          2 => 10 * fraction
+          else => fraction
+        }
+      )
+}
+
 fn parse_speed(word: [u8]) -> Speed? {
+  claim every speed: Int { (result == speed) == names_speed(word, speed) }
+
   is_reverse = word.starts_with("-")
   (whole, decimals) = word[Int(is_reverse)..].cut('.')
   if whole.size > 4 { return none }
@@ -22,12 +42,27 @@ fn parse_speed(word: [u8]) -> Speed? {
 }
 
 pub fn read_speed(word: Str) -> Speed {
+  claim if succeeds { names_speed(word, result) }
+  claim every speed: Int {
+    if names_speed(word, speed) { succeeds and result == speed }
+  }
+
   parse_speed(word) else fail Problem { message: "'{word}' isn't a speed, such as 048.0 or -024.0" }
+}
+
+// Whether playing this many record frames uses the source frame that's `step` frames from the
+// first.
+pub spec fn reaches(rate: Rate, speed: Int, record_frames: Int, step: Int) -> Bool {
+  record_frames > 0
+    and (step == 0 or 0 < step * 1000 * rate.per_second < record_frames * speed.abs())
 }
 
 // How many source frames it takes to play this many record frames. A freeze takes one.
 pub fn frames_used(rate: Rate, speed: Speed, record_frames: Int) -> Size {
   require 0 <= record_frames <= 2 * longest_day
+  claim every step: Int {
+    (0 <= step < result) == reaches(rate, speed, record_frames, step)
+  }
 
   if record_frames == 0 { return 0 }
   max((record_frames * speed.abs()).ceil_div(normal(rate)), 1)
