@@ -1,7 +1,8 @@
 // Reads a CMX 3600 list, and works out the source frames that its picture plays.
 import ./cmx_line { EventLine, Line }
+import ./cmx_speeds { find_speeds }
 import ./motion { Speed }
-import ./rows { Mistake }
+import ./rows { Mistake, has_stray_break, lines_of }
 import ./spans { Span }
 import ./timecode { FrameOfDay, Rate }
 import ./timeline { Clip, Timeline }
@@ -16,10 +17,32 @@ pub fn is_cmx(text: Str) -> Bool {
   false
 }
 
+spec fn is_read_as(content: [u8], index: Int, rate: Rate, line: Line) -> Bool {
+  not has_stray_break(content) and line.is_written_as(content, index + 1, rate)
+}
+
+// These are the text's lines, all of them and in order.
+spec fn are_lines_of(lines: [Line], text: [u8], rate: Rate) -> Bool {
+  lines.size == lines_of(text).size
+    and every index, line in lines { is_read_as(lines_of(text)[index], index, rate, line) }
+}
+
 fn read_lines(text: Str, rate: Rate) -> List<Line> {
+  claim if succeeds { are_lines_of(result, text, rate) }
+
+  // The line that's blamed really is wrong.
+  claim if fails mistake {
+    mistake.line is some(number)
+      and lines_of(text).get(number - 1) is some(content)
+      and every line: Line { not is_read_as(content, number - 1, rate, line) }
+  }
+
   unified = rows.unify_breaks(text)
   var lines = List<Line>()
   for index, content in unified.lines() {
+    invariant lines.size == index
+    invariant every at, done in lines { is_read_as(lines_of(text)[at], at, rate, done) }
+
     line = index + 1
     rows.refuse_stray_break(content, line)
     lines.push(cmx_line.parse(content, line, rate) catch problem {
@@ -28,37 +51,6 @@ fn read_lines(text: Str, rate: Rate) -> List<Line> {
   }
 
   lines
-}
-
-// The speed of each event line that has one, by its line number.
-fn find_speeds(lines: [Line]) -> Map<Int, Speed> {
-  // The latest run of event lines is kept by reel and SOURCE-IN, since it may be the whole list.
-  var speeds = Map<Int, Speed>(), run = Map<(Text, Int), List<Int>>(), number = ""
-  for index, line in lines {
-    match line {
-      :note => {}
-      :event(event) => {
-        if event.bare_number() != number { (run, number) = (Map(), event.bare_number()) }
-        run.get_or_insert((event.reel, event.source_in), []).push(index + 1)
-      }
-      :speed(change) => {
-        targets = run.get((change.reel, change.source_in)) else fail Mistake {
-          line: index + 1,
-          message: "no line of the latest number has this reel and SOURCE-IN",
-        }
-
-        for target in targets {
-          if speeds.has(target) {
-            fail Mistake { line: index + 1, message: "line {target} has a speed already" }
-          }
-
-          speeds[target] = change.speed
-        }
-      }
-    }
-  }
-
-  speeds
 }
 
 fn can_blend(first: EventLine, second: EventLine) -> Bool {
