@@ -1,10 +1,10 @@
 // Reads a CMX 3600 list, and works out the source frames that its picture plays.
 import ./cmx_line { EventLine, Line }
-import ./cmx_speeds { find_speeds }
-import ./motion { Speed }
+import ./cmx_speeds { are_speeds_of, find_speeds, follows_speed_rules }
+import ./motion { Speed, reaches }
 import ./rows { Mistake, has_stray_break, lines_of }
-import ./spans { Span }
-import ./timecode { FrameOfDay, Rate }
+import ./spans { Span, holds }
+import ./timecode { FrameOfDay, Rate, longest_day }
 import ./timeline { Clip, Timeline }
 
 // Whether the first line that isn't blank starts with TITLE:, after any byte-order mark.
@@ -53,6 +53,29 @@ fn read_lines(text: Str, rate: Rate) -> List<Line> {
   lines
 }
 
+spec fn record_length(event: EventLine, rate: Rate) -> Int {
+  (event.record_out - event.record_in).floor_mod(rate.per_day())
+}
+
+spec fn blend_after(events: [EventLine], at: Int) -> Int {
+  if 0 <= at + 1 < events.size { events[at + 1].blend_frames } else { 0 }
+}
+
+// A blend follows a C with its number and track that ends where it starts, and only such a C is
+// empty.
+spec fn follows_blend_rules(events: [EventLine], at: Int) -> Bool {
+  event = events[at]
+  if event.blend_frames > 0 {
+    events.get(at - 1) is some(first)
+      and first.blend_frames == 0
+      and first.bare_number() == event.bare_number()
+      and first.track == event.track
+      and first.record_out == event.record_in
+  } else {
+    event.record_in != event.record_out or blend_after(events, at) > 0
+  }
+}
+
 fn can_blend(first: EventLine, second: EventLine) -> Bool {
   not first.is_blend()
     and first.bare_number() == second.bare_number()
@@ -66,6 +89,12 @@ fn tail_frames(events: [EventLine], at: Size) -> FrameOfDay {
 }
 
 fn check_blends(events: [EventLine]) {
+  proved require every event in events {
+    if event.blend_frames > 0 { event.record_in != event.record_out }
+  }
+
+  claim succeeds == every at in 0..events.size { follows_blend_rules(events, at) }
+
   for at, event in events {
     if event.is_blend() and not (at > 0 and can_blend(events[at - 1], event)) {
       message = "a dissolve or wipe has to follow a C with its number and track, whose "
@@ -80,8 +109,51 @@ fn check_blends(events: [EventLine]) {
   }
 }
 
+spec fn needs_footage(event: EventLine) -> Bool {
+  event.track.is_picture and event.reel != "BL" and event.reel != "BLACK"
+}
+
+// With a speed, the source lasts under 12 hours. Without one, it's as long as the record.
+spec fn has_valid_source(event: EventLine, tail: Int, given: Speed?, rate: Rate) -> Bool {
+  length = record_length(event, rate)
+  match given {
+    some(speed) => not reaches(rate, speed, length + tail, rate.per_day() / 2 - 1)
+    none => (event.source_out - event.source_in).floor_mod(rate.per_day()) == length
+  }
+}
+
+// Whether the line uses this source frame, if it plays for this many record frames.
+spec fn uses(event: EventLine, given: Speed?, rate: Rate, record_frames: Int, frame: Int) -> Bool {
+  speed = given else return event.source_in <= frame < event.source_in + record_frames
+  step = if speed < 0 { event.source_in - frame } else { frame - event.source_in }
+  reaches(rate, speed, record_frames, step)
+}
+
+// The shot is what the record uses, and the tail handle is what playing on under a blend adds.
+spec fn has_parts_of(event: EventLine, tail: Int, given: Speed?, rate: Rate, clip: Clip) -> Bool {
+  length = record_length(event, rate)
+  clip.head_handle is none and every frame: Int {
+    is_in_shot = uses(event, given, rate, length, frame)
+    holds(clip.shot, frame) == is_in_shot
+      and holds(clip.tail_handle, frame)
+        == (uses(event, given, rate, length + tail, frame) and not is_in_shot)
+  }
+}
+
+spec fn is_clip_of(events: [EventLine], at: Int, given: Speed?, rate: Rate, clip: Clip) -> Bool {
+  events.get(at) is some(event)
+    and clip.name == event.number
+    and clip.line == event.line
+    and clip.edit_line
+      == (if event.blend_frames > 0 and at > 0 { events[at - 1].line } else { event.line })
+    and clip.reel == event.reel
+    and has_parts_of(event, blend_after(events, at), given, rate, clip)
+}
+
 // How many source frames a line uses for its shot, and how many with its tail handle.
 fn source_frames(event: EventLine, tail: FrameOfDay, given: Speed?, rate: Rate) -> (Size, Size) {
+  claim succeeds == has_valid_source(event, tail, given, rate)
+
   frames = event.record_frames(rate)
   if given is some(speed) {
     with_tail = motion.frames_used(rate, speed, frames + tail)
@@ -103,6 +175,8 @@ fn source_frames(event: EventLine, tail: FrameOfDay, given: Speed?, rate: Rate) 
 
 // The source frames from `from` up to `to`, counting from SOURCE-IN in the direction of play.
 fn played(event: EventLine, is_reverse: Bool, from: Size, to: Size) -> Span? {
+  proved require from <= to <= 2 * longest_day
+
   if is_reverse {
     return spans.between(event.source_in + 1 - to, event.source_in + 1 - from)
   }
@@ -111,7 +185,12 @@ fn played(event: EventLine, is_reverse: Bool, from: Size, to: Size) -> Span? {
 }
 
 fn clip_of(events: [EventLine], at: Size, given: Speed?, rate: Rate) -> Clip {
-  require at < events.size
+  proved require at < events.size and follows_blend_rules(events, at)
+  proved require blend_after(events, at) <= rate.per_day()
+  claim succeeds == has_valid_source(events[at], blend_after(events, at), given, rate)
+  claim if succeeds {
+    is_clip_of(events, at, given, rate, result) and result.fits(rate)
+  }
 
   event = events[at]
   (shot, with_tail) = source_frames(event, tail_frames(events, at), given, rate)
@@ -127,10 +206,69 @@ fn clip_of(events: [EventLine], at: Size, given: Speed?, rate: Rate) -> Clip {
   }
 }
 
+// Where the lines that need footage are among the first `end`.
+spec fn checked_positions(events: [EventLine], end: Int) -> List<Int> {
+  claim every at in result {
+    0 <= at < end and at < events.size and needs_footage(events[at])
+  }
+
+  claim every at, event in events {
+    if at < end and needs_footage(event) { result.has(at) }
+  }
+
+  if end <= 0 { return [] }
+  earlier = checked_positions(events, end - 1)
+  if events.get(end - 1) is some(last) and needs_footage(last) {
+    earlier + [end - 1]
+  } else {
+    earlier
+  }
+}
+
+spec fn are_valid(events: [EventLine], speeds: Map<Int, Speed>, rate: Rate) -> Bool {
+  (any event in events { event.track.is_picture })
+    and (every at in 0..events.size { follows_blend_rules(events, at) })
+    and every at, event in events {
+      if needs_footage(event) {
+        has_valid_source(event, blend_after(events, at), speeds.get(event.line), rate)
+      }
+    }
+}
+
+// Each line that needs footage has a clip, in order, and each event is counted by its C line.
+spec fn are_played_by(events: [EventLine], speeds: Map<Int, Speed>, list: Timeline) -> Bool {
+  positions = checked_positions(events, events.size)
+  list.edit_count == events.count(event => event.blend_frames == 0 and event.track.is_picture)
+    and list.sound_event_count
+      == events.count(event => event.blend_frames == 0 and not event.track.is_picture)
+    and list.clips.size == positions.size
+    and every index, at in positions {
+      is_clip_of(events, at, speeds.get(events[at].line), list.rate, list.clips[index])
+    }
+}
+
 fn timeline_of(events: [EventLine], speeds: Map<Int, Speed>, rate: Rate) -> Timeline {
+  proved require every event in events { event.has_valid_record(rate) }
+  claim succeeds == are_valid(events, speeds, rate)
+  claim if succeeds {
+    result.rate == rate and are_played_by(events, speeds, result)
+  }
+
   check_blends(events)
   var clips = List<Clip>()
   for at, event in events {
+    invariant clips.size == checked_positions(events, at).size
+    invariant every clip in clips { clip.fits(rate) }
+    invariant every index, done in checked_positions(events, at) {
+      is_clip_of(events, done, speeds.get(events[done].line), rate, clips[index])
+    }
+
+    invariant every done, earlier in events[..at] {
+      if needs_footage(earlier) {
+        has_valid_source(earlier, blend_after(events, done), speeds.get(earlier.line), rate)
+      }
+    }
+
     if event.is_checked() {
       clips.push(clip_of(events, at, speeds.get(event.line), rate))
     }
@@ -146,7 +284,28 @@ fn timeline_of(events: [EventLine], speeds: Map<Int, Speed>, rate: Rate) -> Time
   Timeline(rate, clips, edit_count, sound_event_count)
 }
 
+spec fn events_among(lines: [Line]) -> List<EventLine> {
+  lines.filter_map(line => if line is :event(event) { event } else { none })
+}
+
+spec fn follows_rules(lines: [Line], speeds: Map<Int, Speed>, rate: Rate) -> Bool {
+  follows_speed_rules(lines, lines.size)
+    and are_speeds_of(speeds, lines, lines.size)
+    and are_valid(events_among(lines), speeds, rate)
+}
+
+// The text follows all of the rules, and this is what it plays.
+pub spec fn describes(text: [u8], list: Timeline) -> Bool {
+  any lines: List<Line>, speeds: Map<Int, Speed> {
+    are_lines_of(lines, text, list.rate)
+      and follows_rules(lines, speeds, list.rate)
+      and are_played_by(events_among(lines), speeds, list)
+  }
+}
+
 pub fn parse(text: Str, rate: Rate) -> Timeline {
+  claim if succeeds { result.rate == rate and describes(text, result) }
+
   lines = read_lines(text, rate)
   events = lines.filter_map(line => if line is :event(event) { event } else { none })
   timeline_of(events, find_speeds(lines), rate)

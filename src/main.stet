@@ -43,7 +43,8 @@ fn read_file<T: Owned>(file: cli.File, parse: fn(Str) -> T fails Mistake) -> T {
   }
 }
 
-spec fn describes(text: [u8], played: Timeline) -> Bool {
+spec fn describes(text: Str, played: Timeline) -> Bool {
+  if cmx.is_cmx(text) { return cmx.describes(text, played) }
   any list: EditList {
     lists(text, list.rate, list.edits) and list.is_played_by(played)
   }
