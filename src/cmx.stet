@@ -1,6 +1,7 @@
 // Reads a CMX 3600 list, and works out the source frames that its picture plays.
 import ./cmx_line { EventLine, Line }
 import ./cmx_speeds { are_speeds_of, find_speeds, follows_speed_rules }
+import ./edit_list { Edit }
 import ./motion { Speed, reaches }
 import ./rows { Mistake, has_stray_break, lines_of }
 import ./spans { Span, holds }
@@ -29,6 +30,9 @@ spec fn are_lines_of(lines: [Line], text: [u8], rate: Rate) -> Bool {
 
 fn read_lines(text: Str, rate: Rate) -> List<Line> {
   claim if succeeds { are_lines_of(result, text, rate) }
+  claim every written: List<Line> {
+    if are_lines_of(written, text, rate) { succeeds and result == written }
+  }
 
   // The line that's blamed really is wrong.
   claim if fails mistake {
@@ -42,6 +46,9 @@ fn read_lines(text: Str, rate: Rate) -> List<Line> {
   for index, content in unified.lines() {
     invariant lines.size == index
     invariant every at, done in lines { is_read_as(lines_of(text)[at], at, rate, done) }
+    invariant every written: List<Line> {
+      if are_lines_of(written, text, rate) { lines == written[..index] }
+    }
 
     line = index + 1
     rows.refuse_stray_break(content, line)
@@ -138,6 +145,55 @@ spec fn has_parts_of(event: EventLine, tail: Int, given: Speed?, rate: Rate, cli
       and holds(clip.tail_handle, frame)
         == (uses(event, given, rate, length + tail, frame) and not is_in_shot)
   }
+}
+
+// The source frame that's on screen once the line has played for this many record frames.
+spec fn on_screen(event: EventLine, given: Speed?, rate: Rate, elapsed: Int) -> Int {
+  speed = given else return event.source_in + elapsed
+  step = elapsed * speed.abs() / (1000 * rate.per_second)
+  if speed < 0 { event.source_in - step } else { event.source_in + step }
+}
+
+// No frame reaches the screen unchecked, from the line's start to the end of the blend out of it.
+pub proof fn every_frame_on_screen_is_needed(
+  event: EventLine,
+  tail: FrameOfDay,
+  given: Speed?,
+  rate: Rate,
+  clip: Clip,
+  elapsed: Int,
+) {
+  require has_parts_of(event, tail, given, rate, clip)
+  require 0 <= elapsed < record_length(event, rate) + tail
+  claim clip.needs(on_screen(event, given, rate, elapsed))
+
+  if given is some(speed) {
+    motion.each_step_is_reached(rate, speed, record_length(event, rate) + tail, elapsed)
+  }
+
+  frame = on_screen(event, given, rate, elapsed)
+  prove uses(event, given, rate, record_length(event, rate) + tail, frame)
+  prove holds(clip.shot, frame) == uses(event, given, rate, record_length(event, rate), frame)
+}
+
+// A line with no speed needs the same frames as a plain list's row for the same shot, if the blends
+// at its ends start on their cuts, as CMX's do.
+pub proof fn a_plain_row_needs_the_same(
+  event: EventLine,
+  tail: FrameOfDay,
+  rate: Rate,
+  clip: Clip,
+  edits: [Edit],
+  at: Size,
+  plain: Clip,
+) {
+  require has_parts_of(event, tail, none, rate, clip)
+  require at < edits.size and edit_list.is_clip_of(edits, at, plain)
+  require edits[at].shot.start == event.source_in
+    and edits[at].shot.size() == record_length(event, rate)
+  require edits[at].opening.before_cut == 0
+    and tail == (edits.get(at + 1)?.opening.after_cut else 0)
+  claim every frame: Int { clip.needs(frame) == plain.needs(frame) }
 }
 
 spec fn is_clip_of(events: [EventLine], at: Int, given: Speed?, rate: Rate, clip: Clip) -> Bool {
@@ -247,11 +303,21 @@ spec fn are_played_by(events: [EventLine], speeds: Map<Int, Speed>, list: Timeli
     }
 }
 
+spec fn has_clip(list: Timeline, event: EventLine) -> Bool {
+  any clip in list.clips { clip.line == event.line and clip.reel == event.reel }
+}
+
 fn timeline_of(events: [EventLine], speeds: Map<Int, Speed>, rate: Rate) -> Timeline {
   proved require every event in events { event.has_valid_record(rate) }
   claim succeeds == are_valid(events, speeds, rate)
   claim if succeeds {
     result.rate == rate and are_played_by(events, speeds, result)
+  }
+
+  claim if succeeds {
+    every event in events {
+      if needs_footage(event) { has_clip(result, event) }
+    }
   }
 
   check_blends(events)
@@ -305,8 +371,29 @@ pub spec fn describes(text: [u8], list: Timeline) -> Bool {
 
 pub fn parse(text: Str, rate: Rate) -> Timeline {
   claim if succeeds { result.rate == rate and describes(text, result) }
+  claim every list: Timeline {
+    if list.rate == rate and describes(text, list) { succeeds }
+  }
+
+  // A line that starts with a digit is never skipped: it's black, it's sound, or it has a clip.
+  claim if succeeds {
+    every index, content in lines_of(text) {
+      if content.trim_start().first() is some('0'..='9') {
+        any event: EventLine {
+          Line.event(event).is_written_as(content, index + 1, rate)
+            and (not needs_footage(event) or has_clip(result, event))
+        }
+      }
+    }
+  }
 
   lines = read_lines(text, rate)
   events = lines.filter_map(line => if line is :event(event) { event } else { none })
+  prove every index, content in lines_of(text) {
+    if content.trim_start().first() is some('0'..='9') {
+      lines[index] is :event(event) and events.has(event)
+    }
+  }
+
   timeline_of(events, find_speeds(lines), rate)
 }

@@ -105,6 +105,8 @@ spec fn names_speed_line(words: [List<u8>], rate: Rate, change: SpeedLine) -> Bo
 
 // This is what the content says, as the line with this number.
 pub spec fn Line.is_written_as(self, content: [u8], line: Int, rate: Rate) -> Bool {
+  claim if result and content.trim_start().first() is some('0'..='9') { self is :event(_) }
+
   if is_comment(content) { return self is :note }
   words = content.word_list()
   match self {

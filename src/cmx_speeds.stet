@@ -57,6 +57,11 @@ pub spec fn are_speeds_of(speeds: Map<Int, Speed>, lines: [Line], end: Int) -> B
 pub fn find_speeds(lines: [Line]) -> Map<Int, Speed> {
   claim succeeds == follows_speed_rules(lines, lines.size)
   claim if succeeds { are_speeds_of(result, lines, lines.size) }
+  claim if succeeds {
+    every other: Map<Int, Speed>, line: Int {
+      if are_speeds_of(other, lines, lines.size) { other.get(line) == result.get(line) }
+    }
+  }
 
   // The latest run of event lines is kept by reel and SOURCE-IN, since it may be the whole list.
   var speeds = Map<Int, Speed>(), run = Map<(Text, Int), List<Int>>(), number = ""

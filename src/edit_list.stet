@@ -137,7 +137,7 @@ pub fn parse(text: Str) -> EditList {
 }
 
 // The edit at this position needs its shot, and a handle for the transition at each end.
-spec fn is_clip_of(edits: [Edit], at: Int, clip: Clip) -> Bool {
+pub spec fn is_clip_of(edits: [Edit], at: Int, clip: Clip) -> Bool {
   item = edits[at]
   tail = if at + 1 < edits.size { edits[at + 1].opening.after_cut } else { 0 }
   clip.name == item.name
