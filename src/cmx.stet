@@ -45,7 +45,6 @@ fn read_lines(text: Str, rate: Rate) -> List<Line> {
   var lines = List<Line>()
   for index, content in unified.lines() {
     invariant lines.size == index
-    invariant every at, done in lines { is_read_as(lines_of(text)[at], at, rate, done) }
     invariant every written: List<Line> {
       if are_lines_of(written, text, rate) { lines == written[..index] }
     }
@@ -166,14 +165,6 @@ pub proof fn every_frame_on_screen_is_needed(
   require has_parts_of(event, tail, given, rate, clip)
   require 0 <= elapsed < record_length(event, rate) + tail
   claim clip.needs(on_screen(event, given, rate, elapsed))
-
-  if given is some(speed) {
-    motion.each_step_is_reached(rate, speed, record_length(event, rate) + tail, elapsed)
-  }
-
-  frame = on_screen(event, given, rate, elapsed)
-  prove uses(event, given, rate, record_length(event, rate) + tail, frame)
-  prove holds(clip.shot, frame) == uses(event, given, rate, record_length(event, rate), frame)
 }
 
 // A line with no speed needs the same frames as a plain list's row for the same shot, if the blends

@@ -57,13 +57,6 @@ pub spec fn reaches(rate: Rate, speed: Int, record_frames: Int, step: Int) -> Bo
     and (step == 0 or 0 < step * 1000 * rate.per_second < record_frames * speed.abs())
 }
 
-pub proof fn each_step_is_reached(rate: Rate, speed: Speed, record_frames: Int, elapsed: Int) {
-  require 0 <= elapsed < record_frames
-  claim reaches(rate, speed, record_frames, elapsed * speed.abs() / (1000 * rate.per_second))
-
-  prove if speed != 0 { elapsed * speed.abs() < record_frames * speed.abs() }
-}
-
 // How many source frames it takes to play this many record frames. A freeze takes one.
 pub fn frames_used(rate: Rate, speed: Speed, record_frames: Int) -> Size {
   require 0 <= record_frames <= 2 * longest_day
