@@ -300,6 +300,7 @@ spec fn has_clip(list: Timeline, event: EventLine) -> Bool {
 
 fn timeline_of(events: [EventLine], speeds: Map<Int, Speed>, rate: Rate) -> Timeline {
   proved require every event in events { event.has_valid_record(rate) }
+  proved require every at in 0..events.size { follows_blend_rules(events, at) }
   claim succeeds == are_valid(events, speeds, rate)
   claim if succeeds {
     result.rate == rate and are_played_by(events, speeds, result)
@@ -311,7 +312,6 @@ fn timeline_of(events: [EventLine], speeds: Map<Int, Speed>, rate: Rate) -> Time
     }
   }
 
-  check_blends(events)
   var clips = List<Clip>()
   for at, event in events {
     invariant clips.size == checked_positions(events, at).size
@@ -386,5 +386,7 @@ pub fn parse(text: Str, rate: Rate) -> Timeline {
     }
   }
 
+  // A broken blend can leave an M2 with no line to reach, so blends are checked first.
+  check_blends(events)
   timeline_of(events, find_speeds(lines), rate)
 }

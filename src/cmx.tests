@@ -265,6 +265,10 @@ test "M2 is refused if it reaches no line, or one that has a speed" {
     == "5: line 3 has a speed already"
 }
 
+test "a broken blend is blamed, and not the M2 that it cuts off from its line" {
+  expect refusal([a_cut, "002 B V D 010 {next_points}", doubled]).starts_with("3: a dissolve")
+}
+
 test "an M2 line that's misspelled is refused" {
   line = each(
     "M2",
