@@ -43,24 +43,6 @@
 - A gap that runs from a handle into the shot is reported as two ranges, one for each.
 - A CMX line may be indented, whatever its kind. Its keywords, `BL` and `BLACK` are in capitals.
 - A SPEED has a digit on both sides of any point, and no plus sign.
-- A blend that doesn't fit the line before it is blamed on its own line. Lengths that differ, or a
-  speed that uses 12 hours, are blamed on the event line, and not on an `M2`.
-
-## CMX rules that README.md doesn't give yet
-- A list whose first nonblank line starts with `TITLE:` is CMX 3600, and needs `--rate`. With a
-  plain list `--rate` is optional, and must match. Each `FCM:` line must agree with the rate.
-- Blank lines, and those that start with `TITLE:`, `*`, `>>>`, `AUD` or `EFFECTS NAME IS`, are
-  ignored. `#` starts no comment. Any line but those, an event line, `FCM:` or `M2` is refused.
-- Picture lines are checked, except on reel `BL` or `BLACK`. Black and sound need no footage, use no
-  reel, and their source points need only be timecodes. A list with no picture event is refused.
-- A dissolve or wipe makes one event with the `C` before it, which has its number and track and ends
-  where it starts. Only that `C` may have no record frames, and it plays on for the blend's length,
-  which is from 1 to the second line's record length.
-- Without a speed, a checked line's source and record lengths are equal. `M2` gives a speed to each
-  line with its reel and SOURCE-IN in the latest run of one number. There must be one, and none may
-  have a speed already.
-- At a speed, T record frames use T × |SPEED| ÷ labels per second source frames, rounded up, and at
-  least one unless T is 0. They start with SOURCE-IN, and run backwards if SPEED is negative. The
-  shot and tail handle together last under 12 hours.
-- The report has a paragraph for each line that lacks footage. It counts picture events as edits,
-  and ends with a count of any sound events.
+- In a CMX list, lines that can't be read are looked for first, then broken blends, then `M2` lines
+  that don't match, and then sources of the wrong length. A blend that doesn't fit the line before it
+  is blamed on its own line, and a speed that uses 12 hours on its event line.

@@ -2,7 +2,7 @@
 
 Checks a film's edit decision list against camera logs, and reports the footage that each edit
 lacks. It allows for drop-frame timecode, the handles of dissolves, and reels that run through
-midnight.
+midnight. The list may be a plain one, or [CMX 3600](#cmx-3600-lists) from an editing system.
 
     stet build
     tmp/main examples/night.edl examples/night.log
@@ -25,7 +25,7 @@ where and why, and exits with 2. If the report can't be written, it exits with 3
 
 ## The files
 
-A list has a row of `EDIT REEL IN OUT` for each shot, in order, and then any transition:
+A plain list has a row of `EDIT REEL IN OUT` for each shot, in order, and then any transition:
 
     rate 29.97df
     # edit  reel  in           out          transition from the shot before
@@ -50,7 +50,8 @@ A log has a row of `REEL IN OUT` for each recording, in any order. A reel may be
 - **The rate** comes first: `23.976`, `24`, `25`, `29.97`, `29.97df`, `30`, `48`, `50`, `59.94`,
   `59.94df` or `60`. Those with `df` are drop-frame, and `59.94df` skips labels 00 to 03. A reel that
   the list uses has to be logged at the list's rate. A file has one rate, but may repeat its rate
-  line, so logs can be joined end to end if each ends with a line break.
+  line, so logs can be joined end to end if each ends with a line break. `--rate` is optional with a
+  plain list, and has to match it.
 - **Timecodes** are `HH:MM:SS:FF`. Drop-frame may also be written `HH:MM:SS;FF` or `HH;MM;SS;FF`.
 - **OUT is the frame after the last,** in lists, logs and the report. So entries are back to back
   when one's OUT is the other's IN.
@@ -60,8 +61,8 @@ A log has a row of `REEL IN OUT` for each recording, in any order. A reel may be
 
 ## Transitions and handles
 
-A transition goes on the row of the shot that it leads into. IN and OUT are the cut points, and the
-handles follow from the transition's length in frames, and where it sits on the cut.
+In a plain list, a transition goes on the row of the shot that it leads into. IN and OUT are the cut
+points, and the handles follow from the transition's length in frames, and where it sits on the cut.
 
 | Transition | Head handle, before this shot's IN | Tail handle, from the previous shot's OUT |
 |-|-|-|
@@ -74,24 +75,89 @@ handles follow from the transition's length in frames, and where it sits on the 
 `wipe` may stand in place of `dissolve`. A shot has to be long enough for the transitions at its two
 ends. For black, or anything else that no camera recorded, give it a reel name and a row in a log.
 
+## CMX 3600 lists
+
+A list is CMX if its first line that isn't blank starts with `TITLE:`:
+
+    TITLE: NIGHT
+    FCM: DROP FRAME
+    001  A001  V   C      22:14:55;00 22:15:05;00 01:00:00;00 01:00:09;28
+    001  A002  V   D 024  23:59:58;00 00:00:06;02 01:00:09;28 01:00:18;00
+    * TO CLIP NAME: 12A-3
+    002  S014  AA  C      22:14:55;00 22:15:13;02 01:00:00;00 01:00:18;00
+    003  A001  V   C      22:30:01;00 22:29:59;00 01:00:18;00 01:00:19;00
+    M2   A001  -060.0     22:30:01;00
+    004  BL    V   C      00:00:00;00 00:00:02;00 01:00:19;00 01:00:21;00
+
+It doesn't state its rate, so it needs `--rate`, with any of the rates above:
+
+    tmp/main --rate 29.97df examples/night_cmx.edl examples/night.log
+
+That prints:
+
+    Edit 001 (line 3) on reel A001 lacks:
+      22:15:05;08 22:15:05;24  16 frames of the tail handle
+
+    Edit 003 (line 7) on reel A001 lacks:
+      22:29:59;01 22:30:00;00  29 frames of the shot
+
+    FAILED: footage is missing from 2 of 3 edits.
+    Not checked: 1 sound event.
+
+Each line that lacks footage gets a paragraph. Its ranges read forwards even in a reversed shot, and
+the shot's come before the handle's. Each picture event counts as one edit, black included.
+
+- **An event line** is `NUMBER REEL TRACK KIND SOURCE-IN SOURCE-OUT RECORD-IN RECORD-OUT`. NUMBER is
+  digits, and may repeat. KIND is `C` for a cut, `D LENGTH` for a dissolve, or `W001 LENGTH`, with
+  any three digits, for a wipe.
+- **Tracks** `V`, `B`, `A/V`, `A2/V` and `AA/V` are picture, and `A`, `A2`, `A3`, `A4`, `AA` and
+  `NONE` are sound. Sound is only counted, and picture on reel `BL` or `BLACK` is black. Neither
+  needs footage or uses its reel, and their source points need only be valid timecodes.
+- **A dissolve or wipe** makes one event with the event line before it. That has to be a `C` with the
+  same number and track, whose RECORD-OUT is this RECORD-IN. It plays on for LENGTH more frames,
+  which are its tail handle, and it's the only kind of line that may have no record frames. The
+  second line needs no head handle. LENGTH is from 1 to the second line's record length.
+- **Without a speed,** a checked line's source and record lengths have to be equal.
+- **`M2 REEL SPEED SOURCE-IN`** gives a speed to each line with that reel and SOURCE-IN, in the
+  latest run of event lines that share a number. It's refused if there's none, or if one has a speed
+  already. SPEED is in frames a second, like `048.0`, `-024.0` or `0`: up to four digits, with an
+  optional minus and up to three decimals.
+- **At a speed,** SOURCE-OUT need only be a valid timecode. Playing T record frames uses
+  T × |SPEED| ÷ labels per second (30 at 29.97) source frames, rounded up, and at least one unless T
+  is 0. They start with SOURCE-IN, and run backwards if SPEED is negative. The shot is what the
+  record length uses, and the tail handle is what playing LENGTH longer adds. Together they have to
+  last under 12 hours.
+- **`FCM: DROP FRAME`** or **`FCM: NON-DROP FRAME`** has to agree with the rate, each time.
+- **Ignored** are blank lines, and those that start with `TITLE:`, `*`, `>>>`, `AUD` or
+  `EFFECTS NAME IS`. `#` starts no comment.
+- **Any other line is refused,** including keys and `SPLIT:`, and so is a list with no picture event.
+  The rules above for line breaks, timecodes, ranges and logs still apply.
+
 ## What's proved, and what's tested
 
 Proved, from the text of the files to the exit code:
-- **The answer.** A check that exits with 0 prints only the OK line, and every frame that the list's
-  rows need, handles included, is in a log's row for that reel. One that exits with 1 lacks a frame.
-  That holds for entries in any order, back to back, overlapping or through midnight.
-- **No row is skipped.** Every log that's named is read. Each row of a file becomes one edit or
-  recording, with the reel, range and transition that its words name.
+- **The answer.** A check that exits with 0 prints only the OK line and any count of sound events,
+  and every frame that the list needs, handles included, is in a log's row for that reel. One that
+  exits with 1 lacks a frame. That holds for both kinds of list, and for entries in any order, back
+  to back, overlapping or through midnight.
+- **No row is skipped.** Every log that's named is read. Each row of a plain list or a log becomes
+  one edit or recording, with the reel, range and transition that its words name. In a CMX list, a
+  line that starts with a digit is checked, is black, is sound, or is refused.
 - **Bad lines.** A list or a log is read successfully exactly when it follows the formats above. If
-  it opens with a rate and a line can't be read, the line that's blamed really is wrong. A recording
-  of up to 12 hours is refused if its IN and OUT are swapped, even if it runs through midnight.
+  it's CMX or opens with a rate, and a line can't be read by itself, the line that's blamed really is
+  wrong. A recording of up to 12 hours is refused if its IN and OUT are swapped, even if it runs
+  through midnight. A list is never checked at another rate than `--rate`.
 - **The report** has a line for each gap. An edit's gaps are exactly the frames that it needs and
   that no entry for its reel has. Each is under the right part (head handle, shot or tail handle),
   and a part's gaps are in order and never touch. A gap's timecodes and count name its frames.
 - **Reels.** A reel is found to be in no log exactly when no log has a row for it. Logs are refused
   for their rate exactly when one at another rate has a reel that the list uses.
-- **Transitions.** The two handles add up to the length, and are split as the alignment says. If two
-  neighboring edits pass, both pictures exist for every frame of the blend between them.
+- **Transitions in a plain list.** The two handles add up to the length, and are split as the
+  alignment says. If two neighboring edits pass, both pictures exist for every frame of the blend.
+- **CMX blends and speeds.** Each line gets the speed, shot and tail handle that the rules above give
+  it, and edits and sound events are counted as they say. Every source frame that a checked line puts
+  on screen, to the end of any blend out of it, is one that it needs. A line with no speed needs the
+  same frames as a plain row for the same shot, if that row's transitions start on their cuts.
 - **Labels.** Each is exactly one frame after the one before it, over skipped labels and midnight
   too. No frame is ever given a skipped label, and at 29.97df those are 00 and 01 of each minute but
   the tenth.
@@ -106,6 +172,10 @@ Where the proofs stop:
 Only tested:
 - Reading the command line, and that the command refuses no files but those that it can't read, that
   break the formats, or that are at the wrong rate.
+- Telling which kind a list is, which CMX tracks are picture, and that leading zeros don't change an
+  event's number. The proofs take those from the code.
+- Which line is blamed when CMX lines don't fit together, or a source has the wrong length.
+- That a whole cut, with transitions of any alignment, lacks the same frames in either kind of list.
 - Splitting text into lines. The proofs do that by the same library calls as the code, so a test
   compares it with a model that reads a byte at a time. Which other characters count as breaks is
   tested against Unicode's tables, and joined logs against the same logs apart.
@@ -113,6 +183,7 @@ Only tested:
   that a file's first unreadable line is the one that's shown.
 - How many labels a second has, and how many are skipped, at rates other than 29.97df.
 - Whole reports, against two models, at all 11 rates. One ticks through labels at any time of day,
-  and the other takes ranges of many hours. The example above is a test too.
+  and the other takes ranges of many hours. The first also plays CMX lists a frame at a time. The
+  examples above are tests too.
 - Size. A script checks 100,000 edits against a million log entries, which takes under a second and
-  about 200 MB.
+  about 200 MB. Another checks 100,000 CMX dissolves with speeds, in less of both.

@@ -394,3 +394,17 @@ test "the example in README.md prints what it says" with scenarios {
     expect outcome.stdout.starts_with("Edit 001") and readme_shows(outcome.stdout)
   })
 }
+
+const example_cmx: [u8] = embed "../examples/night_cmx.edl"
+
+test "so does its CMX example" with scenarios {
+  arguments = "--rate 29.97df examples/night_cmx.edl examples/night.log"
+  expect readme.contains("    tmp/main {arguments}\n") and readme_shows(example_cmx)
+  with_tool(() => {
+    write_file("examples/night_cmx.edl", example_cmx)
+    write_file("examples/night.log", example_log)
+    outcome = run_command(arguments)
+    expect outcome.exit_code == 1 and outcome.stderr == ""
+    expect outcome.stdout.starts_with("Edit 001") and readme_shows(outcome.stdout)
+  })
+}
