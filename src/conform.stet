@@ -45,7 +45,7 @@ spec fn Verdict.is_filed_under(self, clip: Clip) -> Bool {
 // The log at this position has a reel that the list uses, but counts its frames differently.
 pub data WrongRate { log: Int, reel: Text }
 
-pub spec fn is_logged(logs: [CameraLog], rate: Rate, reel: Str, frame: Int) -> Bool {
+spec fn is_logged(logs: [CameraLog], rate: Rate, reel: Str, frame: Int) -> Bool {
   any log in logs {
     log.rate == rate and was_recorded(rate, log.recordings, reel, frame)
   }

@@ -389,7 +389,8 @@ fn as_cmx(speed: Speed, labels: [Text], shots: [Shot]) -> Text {
 
     text += "{at} {shot.reel.name} V D {before + after} {points}\n"
     if next_before + next_after > 0 {
-      text += "{at + 1} {shot.reel.name} V C {labels[past]} {labels[past]} {record_out} {record_out}\n"
+      empty = "{labels[past]} {labels[past]} {record_out} {record_out}"
+      text += "{at + 1} {shot.reel.name} V C {empty}\n"
     }
   }
 
