@@ -1,13 +1,11 @@
 # Notes
 
 ## Open questions
-- **Does an `M2` line reach lines below it that have the same number?** It's taken to give its speed
-  only to lines above it. One below plays at normal speed, or is refused if its lengths differ.
-- **Are `1` and `001` the same number in a CMX list?** They're taken to be, for blends and for `M2`.
-  The report shows each as it's written.
-- **Does the limit of 12 hours on a shot and its tail handle together apply without a speed?** It's
-  taken not to, since a plain list has no such limit, and the same cut has to read the same in both.
-  Nor does it apply to black or sound, which use no footage.
+- **How does `--by-reel` join ranges at midnight?** The ticket's "lowest IN to highest OUT" would
+  drop frames there, against rules 2 and 5. So ranges are taken to lie on a clock. Those that overlap
+  or touch through midnight become one, whose OUT is before its IN, and which comes last.
+- **May a joined range last 12 hours or more?** It's taken to, though a log would need it split. A
+  reel that lacks the whole day gets one range from midnight to midnight, with a day's frames.
 
 ## Rules that must always hold
 1. An edit passes only if every frame that it needs, handles included, was recorded on its reel.
@@ -21,6 +19,8 @@
    changes, was recorded.
 9. The same cut lacks the same frames in either kind of list.
 10. No event line is ever skipped: it's checked, black, counted as sound, or refused.
+11. `--by-reel` never changes the verdict or the exit code.
+12. With `--by-reel`, a reel has a paragraph exactly when some edit lacks footage from it.
 
 ## Other rules
 - Reel names match byte for byte, so case, a no-break space or an accent that's encoded another way
@@ -40,8 +40,18 @@
 - The other kinds of line break, which are refused, are a vertical tab, a form feed, U+0085, U+2028
   and U+2029.
 - A file that isn't UTF-8 is refused as a whole, with no line number.
-- A gap that runs from a handle into the shot is reported as two ranges, one for each.
+- A gap that runs from a handle into the shot is reported as two ranges, one for each, unless the
+  report is by reel.
+- `--by-reel` prints a paragraph for each reel in place of the edits', in byte order of their names.
+  Its ranges are those that its edits lack, sorted by IN, and joined where they overlap or touch.
+  The heading's count is their sum.
 - A CMX line may be indented, whatever its kind. Its keywords, `BL` and `BLACK` are in capitals.
+- `1` and `001` are the same number in a CMX list, for blends and for `M2`. The report shows each as
+  it's written.
+- An `M2` line gives its speed only to lines above it. One below with the same number plays at normal
+  speed, or is refused if its lengths differ.
+- The limit of 12 hours on a shot and its tail handle together applies only to a checked line that
+  has a speed, and so not to black, sound or a plain list.
 - A SPEED has a digit on both sides of any point, and no plus sign.
 - In a CMX list, lines that can't be read are looked for first, then broken blends, then `M2` lines
   that don't match, and then sources of the wrong length. A blend that doesn't fit the line before it
