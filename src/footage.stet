@@ -128,3 +128,25 @@ fn all_moved_by(spans: [Span], frames: Int) -> List<Span> {
 
   spans.map(span => span.moved_by(frames))
 }
+
+// The same times of day, in spans that stay between the first two midnights.
+fn cut_at_midnight(rate: Rate, span: Span) -> List<Span> {
+  day = rate.per_day()
+  if span.size() >= day { return [Span { start: 0, end: day }] }
+  first = on_first_day(rate, span)
+  if first.end <= day { return [first] }
+  [Span { start: first.start, end: day }, Span { start: 0, end: first.end - day }]
+}
+
+// Joins spans from any day that overlap or touch on the clock, and sorts them by the time at which
+// they start. So one that runs through midnight comes last.
+pub fn join_on_clock(rate: Rate, spans: [Span]) -> List<Span> {
+  runs = Coverage.of(spans.flat_map(span => cut_at_midnight(rate, span))).runs
+  if runs.size < 2 { return runs }
+
+  day = rate.per_day()
+  first = runs[0]
+  last = runs[runs.size - 1]
+  if first.start > 0 or last.end < day { return runs }
+  runs[1..runs.size - 1] + [Span { start: last.start, end: day + first.end }]
+}

@@ -41,7 +41,7 @@ pub spec fn are_apart(spans: [Span]) -> Bool {
 }
 
 // A set of frames.
-pub type Coverage { runs: List<Span> }
+pub type Coverage { pub readonly runs: List<Span> }
   claim are_apart(@runs)
 
 pub spec fn Coverage.has(self, frame: Int) -> Bool { covers(@runs, frame) }
