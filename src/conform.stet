@@ -22,6 +22,8 @@ pub fn Verdict.passes(self) -> Bool {
   @head_handle.is_empty() and @shot.is_empty() and @tail_handle.is_empty()
 }
 
+pub fn Verdict.gaps(self) -> List<Span> { @head_handle + @shot + @tail_handle }
+
 spec fn Verdict.lacks(self, frame: Int) -> Bool {
   covers(@head_handle, frame) or covers(@shot, frame) or covers(@tail_handle, frame)
 }
