@@ -1,4 +1,4 @@
-// conform [--rate RATE] EDL LOG...
+// conform [--rate RATE] [--by-reel] EDL LOG...
 //
 // Reads the files, and turns the verdicts into a report and an exit code.
 must only panic explicitly
@@ -23,7 +23,8 @@ const exit_lost_output: u8 = 3
 // Checks an edit decision list against camera logs, and reports the footage that each edit lacks.
 // Exits with 0 if nothing is missing, 1 if something is, and 2 if the input can't be checked.
 data Options {
-  rate: Text?,  // the list's rate, such as 24 or 29.97df, which a CMX list needs
+  rate: Text?,    // the list's rate, such as 24 or 29.97df, which a CMX list needs
+  by_reel: Bool,  // list what's missing reel by reel, and not edit by edit
   // CMX 3600, or a line like "rate 24" and rows of EDIT REEL IN OUT [dissolve FRAMES]
   list: cli.File,
   logs: LogFiles,  // a rate line, then rows of REEL IN OUT
@@ -32,6 +33,10 @@ data Options {
 type LogFiles = List<cli.File> where it.size > 0
 
 Options is cli.Cli { rate as "--rate RATE", list as "EDL", logs as "LOG" }
+
+fn Options.grouping(self) -> report.Grouping {
+  if @by_reel { :by_reel } else { :by_edit }
+}
 
 type BadInput { message: Text }
 
@@ -128,7 +133,7 @@ fn run(options: Options) -> u8 {
   claim if result <= 1 {
     any read_files(_) returned inputs {
       conform.check(inputs.0, inputs.1) returns verdicts
-        and io.printed() == report.write(inputs.0, verdicts)
+        and io.printed() == report.write(inputs.0, verdicts, options.grouping())
     }
   }
 
@@ -141,7 +146,7 @@ fn run(options: Options) -> u8 {
     return io.report(exit_bad_input, "conform: {system.unquoted_line(e.message)}")
   }
 
-  io.write_stdout(report.write(list, verdicts)) catch e {
+  io.write_stdout(report.write(list, verdicts, options.grouping())) catch e {
     return io.report(exit_lost_output, "conform: the report is incomplete: {e}")
   }
 

@@ -2,25 +2,29 @@
 import printf
 import ./conform { Verdict }
 import ./notation { show_frame, shown }
+import ./shortfall { Shortfall }
 import ./spans { Span }
 import ./timecode { Rate }
 import ./timeline { Clip, Timeline }
+
+// What each paragraph of the report is about.
+pub type Grouping = by_edit | by_reel
 
 spec fn counted(count: Int, noun: [u8]) -> [u8] {
   decimal_with_commas(count) + " " + if count == 1 { noun } else { noun + "s" }
 }
 
-spec fn line_for(rate: Rate, gap: Span, part: [u8]) -> [u8] {
+spec fn line_for(rate: Rate, gap: Span, suffix: [u8]) -> [u8] {
   opaque
   range = shown(rate, gap.start) + " " + shown(rate, gap.end)
-  "  " + range + "  " + counted(gap.end - gap.start, "frame") + " of the " + part + "\n"
+  "  " + range + "  " + counted(gap.end - gap.start, "frame") + suffix + "\n"
 }
 
 // A line for each of the verdict's gaps, and no others.
 spec fn lines_for(rate: Rate, verdict: Verdict) -> [u8] {
-  verdict.head_handle.flat_map(gap => line_for(rate, gap, "head handle"))
-    + verdict.shot.flat_map(gap => line_for(rate, gap, "shot"))
-    + verdict.tail_handle.flat_map(gap => line_for(rate, gap, "tail handle"))
+  verdict.head_handle.flat_map(gap => line_for(rate, gap, " of the head handle"))
+    + verdict.shot.flat_map(gap => line_for(rate, gap, " of the shot"))
+    + verdict.tail_handle.flat_map(gap => line_for(rate, gap, " of the tail handle"))
 }
 
 // The edits that have a clip that doesn't pass, each by the line on which it starts.
@@ -61,38 +65,37 @@ spec fn paragraphs(list: Timeline, verdicts: [Verdict]) -> [u8] {
   earlier + heading(list.clips[at], last) + "\n" + lines_for(list.rate, last) + "\n"
 }
 
+fn log_note(is_reel_logged: Bool) -> Str {
+  if is_reel_logged { "" } else { ", which is in no log," }
+}
+
 fn heading(clip: Clip, verdict: Verdict) -> Text {
   claim result.starts_with("E") and not result.bytes.has('\n')
 
-  note = if verdict.is_reel_logged { "" } else { ", which is in no log," }
+  note = log_note(verdict.is_reel_logged)
   printf.replace_control_chars(
     "Edit {clip.name} (line {clip.line}) on reel {clip.reel}{note} lacks:"
   )
 }
 
-fn gap_line(rate: Rate, gap: Span, part: Str) -> Text {
-  claim result == line_for(rate, gap, part)
+fn gap_line(rate: Rate, gap: Span, suffix: Str) -> Text {
+  claim result == line_for(rate, gap, suffix)
 
   range = "{show_frame(rate, gap.start)} {show_frame(rate, gap.end)}"
-  "  {range}  {gap.size().with_noun("frame")} of the {part}\n"
+  "  {range}  {gap.size().with_noun("frame")}{suffix}\n"
 }
 
-fn gap_lines(rate: Rate, gaps: [Span], part: Str) -> Text {
-  claim result == gaps.flat_map(gap => line_for(rate, gap, part))
+fn gap_lines(rate: Rate, gaps: [Span], suffix: Str) -> Text {
+  claim result == gaps.flat_map(gap => line_for(rate, gap, suffix))
 
   var lines = ""
-  for gap in gaps { lines.add(gap_line(rate, gap, part)) }
+  for gap in gaps { lines.add(gap_line(rate, gap, suffix)) }
 
   lines
 }
 
-pub fn write(list: Timeline, verdicts: [Verdict]) -> Text {
+fn edit_paragraphs(list: Timeline, verdicts: [Verdict]) -> Text {
   require verdicts.size == list.clips.size
-  claim result
-    == paragraphs(list, verdicts)
-      + summary(list, failed_edits(list, verdicts).size)
-      + sound_line(list.sound_event_count)
-  claim result.starts_with("OK") == every verdict in verdicts { verdict.passes() }
 
   var text = ""
   for at, verdict in verdicts {
@@ -105,10 +108,45 @@ pub fn write(list: Timeline, verdicts: [Verdict]) -> Text {
 
     if verdict.passes() { continue }
     text.add("{heading(list.clips[at], verdict)}\n")
-    text.add(gap_lines(list.rate, verdict.head_handle, "head handle"))
-    text.add(gap_lines(list.rate, verdict.shot, "shot"))
-    text.add(gap_lines(list.rate, verdict.tail_handle, "tail handle"))
+    text.add(gap_lines(list.rate, verdict.head_handle, " of the head handle"))
+    text.add(gap_lines(list.rate, verdict.shot, " of the shot"))
+    text.add(gap_lines(list.rate, verdict.tail_handle, " of the tail handle"))
     text.add("\n")
+  }
+
+  text
+}
+
+fn reel_heading(short: Shortfall) -> Text {
+  reel = printf.replace_control_chars(short.reel)
+  "Reel {reel}{log_note(short.is_reel_logged)} lacks {short.frame_count().with_noun("frame")}:\n"
+}
+
+fn reel_paragraphs(rate: Rate, shortfalls: [Shortfall]) -> Text {
+  var text = ""
+  for short in shortfalls {
+    text.add(reel_heading(short))
+    text.add(gap_lines(rate, short.gaps, ""))
+    text.add("\n")
+  }
+
+  text
+}
+
+pub fn write(list: Timeline, verdicts: [Verdict], grouping: Grouping = :by_edit) -> Text {
+  require verdicts.size == list.clips.size
+  claim if grouping is :by_edit {
+    result
+      == paragraphs(list, verdicts)
+        + summary(list, failed_edits(list, verdicts).size)
+        + sound_line(list.sound_event_count)
+  }
+
+  claim result.starts_with("OK") == every verdict in verdicts { verdict.passes() }
+
+  var text = match grouping {
+    :by_edit => edit_paragraphs(list, verdicts)
+    :by_reel => reel_paragraphs(list.rate, shortfall.by_reel(list, verdicts))
   }
 
   failed = failed_edits(list, verdicts).size
