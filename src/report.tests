@@ -8,9 +8,9 @@ import ./notation
 import ./rows
 import ./speeds { Speed }
 
-fn report_for(list_text: Str, log_texts: [Text]) -> Text {
+fn report_for(list_text: Str, log_texts: [Text], grouping: Grouping = :by_edit) -> Text {
   list = edit_list.parse(list_text).timeline()
-  write(list, conform.check(list, log_texts.map(log => camera_log.parse(log))))
+  write(list, conform.check(list, log_texts.map(log => camera_log.parse(log))), grouping)
 }
 
 type Hour = Int where 0 <= it <= 23
@@ -138,6 +138,30 @@ fn expected_report(labels: [Text], shots: [Shot], entries: [Entry]) -> Text {
   "{text}FAILED: footage is missing from {failed} of {total}.\n"
 }
 
+// Sorts and joins the ranges of a report by edit, a label at a time, and keeps its last lines.
+fn regrouped(by_edit: Str, labels: [Text], entries: [Entry]) -> Text {
+  lacked = lacking(by_edit, labels)
+  var text = ""
+  for reel in Reel.all {
+    var lines = List<Text>(), run = 0, total = 0
+    for at, label in labels {
+      if lacked.has("{reel.name} {label}") {
+        run += 1
+        total += 1
+      } else if run > 0 {
+        lines.push("  {labels[at - run]} {label}  {run.with_noun("frame")}\n")
+        run = 0
+      }
+    }
+
+    if total == 0 { continue }
+    note = if entries.any(entry => entry.reel == reel) { "" } else { ", which is in no log," }
+    text += "Reel {reel.name}{note} lacks {total.with_noun("frame")}:\n{lines.sorted().join("")}\n"
+  }
+
+  text + (by_edit.split_text("\n\n").last() else panic("a split has a part"))
+}
+
 fn compare_with_model(speed: Speed, scene: Scene, shots: [Shot], entries: [Entry]) {
   labels = labels_around(speed, scene)
   list = list_text(speed, labels, shots)
@@ -153,7 +177,9 @@ fn compare_with_model(speed: Speed, scene: Scene, shots: [Shot], entries: [Entry
     }
   }
 
-  expect report_for(list, logs) == expected_report(labels, shots, entries)
+  expected = expected_report(labels, shots, entries)
+  expect report_for(list, logs) == expected
+  expect report_for(list, logs, :by_reel) == regrouped(expected, labels, entries)
 }
 
 test "the report matches the model" (speed: Speed, shots: Shots, entries: [Entry]) {
@@ -243,9 +269,9 @@ test "a shot and both of its handles may each last almost 12 hours" {
     """
 }
 
-fn cmx_report_for(speed: Speed, list_text: Str, log: Str) -> Text {
+fn cmx_report_for(speed: Speed, list_text: Str, log: Str, grouping: Grouping = :by_edit) -> Text {
   list = cmx.parse(list_text, notation.read_rate(speed.title))
-  write(list, conform.check(list, [camera_log.parse(log)]))
+  write(list, conform.check(list, [camera_log.parse(log)]), grouping)
 }
 
 // These ranges keep a shot and its handle inside the window, forwards or backwards.
@@ -358,7 +384,9 @@ fn compare_cmx_with_model(speed: Speed, scene: Scene, events: [Event], entries: 
   }
 
   last = if sound == 0 { "" } else { "Not checked: {sound.with_noun("sound event")}.\n" }
-  expect cmx_report_for(speed, list, log) == "{expected}{verdict} {total}.\n{last}"
+  expected += "{verdict} {total}.\n{last}"
+  expect cmx_report_for(speed, list, log) == expected
+  expect cmx_report_for(speed, list, log, :by_reel) == regrouped(expected, labels, entries)
 }
 
 test "a CMX list's report matches the model" (speed: Speed, events: Events, entries: [Entry]) {

@@ -122,3 +122,60 @@ test "hours of footage match the model" (case: Case) {
   edits = edit_list.parse(list).timeline()
   expect report.write(edits, conform.check(edits, [camera_log.parse(log)])) == expected
 }
+
+fn is_daily_in(ranges: [Frames], day: Int, frame: Int) -> Bool {
+  ranges.any(range => (frame - range.first).floor_mod(day) < range.past - range.first)
+}
+
+// Walks round the clock from each time at which a gap starts, to the first at which it's over.
+fn gaps_on_clock(wanted: [Frames], recorded: [Frames], day: Int) -> List<Frames> {
+  times = (wanted + recorded).flat_map(range => [range.first % day, range.past % day]).sorted()
+  var gaps = List<Frames>()
+  for first in times {
+    if not is_lacking(wanted, recorded, day, first) { continue }
+    stops = (times + times.map(time => time + day)).filter(time => time > first)
+    past = stops.first_where(time => not is_lacking(wanted, recorded, day, time))
+      else return [Frames { first: 0, past: day }]
+
+    if not is_lacking(wanted, recorded, day, first - 1) { gaps.push_unique(Frames { first, past }) }
+  }
+
+  gaps
+}
+
+fn is_lacking(wanted: [Frames], recorded: [Frames], day: Int, frame: Int) -> Bool {
+  is_daily_in(wanted, day, frame) and not is_daily_in(recorded, day, frame)
+}
+
+type Shots = List<Period> where 1 <= it.size <= 8
+type Entries = List<Period> where it.size <= 2
+
+test "so do hours of footage by reel" (
+  speed: Speed,
+  offset: Offset,
+  shots: Shots,
+  entries: Entries,
+) {
+  hour = frames_in_hour(speed)
+  wanted = shots.map(period => frames_of(period, hour, offset))
+  recorded = entries.map(period => frames_of(period, hour, offset))
+  rate = "rate {speed.title}\n"
+  list = rate + wanted.map(shot => "1 A {range_text(speed, shot)}\n").join("")
+  log = rate + recorded.map(entry => "A {range_text(speed, entry)}\n").join("")
+
+  gaps = gaps_on_clock(wanted, recorded, 24 * hour)
+  lines =
+    gaps.map(gap => "  {range_text(speed, gap)}  {(gap.past - gap.first).with_noun("frame")}\n")
+  total = gaps.sum(gap => gap.past - gap.first).with_noun("frame")
+  note = if entries.is_empty() { ", which is in no log," } else { "" }
+  failed = wanted.count(shot => not gaps_on_clock([shot], recorded, 24 * hour).is_empty())
+  count = shots.size.with_noun("edit")
+  expected = if failed == 0 {
+    "OK: no footage is missing from {count}.\n"
+  } else {
+    "Reel A{note} lacks {total}:\n{lines.join("")}\nFAILED: footage is missing from {failed} of {count}.\n"
+  }
+
+  edits = edit_list.parse(list).timeline()
+  expect report.write(edits, conform.check(edits, [camera_log.parse(log)]), :by_reel) == expected
+}

@@ -38,3 +38,15 @@ code=0
 "$PROGRAM" cut.edl all.log > out || code=$?
 diff expected out
 [ "$code" = 1 ]
+
+cat > expected <<'END'
+Reel R0 lacks 30 frames:
+  00:00:00;00 00:00:01;00  30 frames
+
+FAILED: footage is missing from 2 of 100,000 edits.
+END
+
+code=0
+"$PROGRAM" --by-reel cut.edl all.log > out || code=$?
+diff expected out
+[ "$code" = 1 ]
