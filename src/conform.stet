@@ -1,6 +1,6 @@
 // Decides what each clip lacks.
 import ./camera_log { CameraLog }
-import ./footage { Footage, Recording, mentions, was_recorded }
+import ./footage { Footage, Recording, covers_daily, mentions, was_recorded }
 import ./spans { Span, are_apart, covers, holds }
 import ./timecode { Rate }
 import ./timeline { Clip, Timeline, fits_in_a_day }
@@ -22,9 +22,22 @@ pub fn Verdict.passes(self) -> Bool {
   @head_handle.is_empty() and @shot.is_empty() and @tail_handle.is_empty()
 }
 
-pub fn Verdict.gaps(self) -> List<Span> { @head_handle + @shot + @tail_handle }
+pub fn Verdict.gaps(self) -> List<Span> {
+  claim every rate: Rate, frame: Int {
+    covers_daily(rate, result, frame) == @lacks_daily(rate, frame)
+  }
 
-spec fn Verdict.lacks(self, frame: Int) -> Bool {
+  @head_handle + @shot + @tail_handle
+}
+
+// One of the gaps has this frame's time of day.
+pub spec fn Verdict.lacks_daily(self, rate: Rate, frame: Int) -> Bool {
+  covers_daily(rate, @head_handle, frame)
+    or covers_daily(rate, @shot, frame)
+    or covers_daily(rate, @tail_handle, frame)
+}
+
+pub spec fn Verdict.lacks(self, frame: Int) -> Bool {
   covers(@head_handle, frame) or covers(@shot, frame) or covers(@tail_handle, frame)
 }
 

@@ -3,7 +3,7 @@ import printf
 import ./conform { Verdict }
 import ./notation { show_frame, shown }
 import ./shortfall { Shortfall }
-import ./spans { Span }
+import ./spans { Span, are_apart }
 import ./timecode { Rate }
 import ./timeline { Clip, Timeline }
 
@@ -65,6 +65,19 @@ spec fn paragraphs(list: Timeline, verdicts: [Verdict]) -> [u8] {
   earlier + heading(list.clips[at], last) + "\n" + lines_for(list.rate, last) + "\n"
 }
 
+spec fn heading_for(short: Shortfall) -> [u8] {
+  note: [u8] = if short.is_reel_logged { "" } else { ", which is in no log," }
+  total = counted(short.gaps.sum(gap => gap.end - gap.start), "frame")
+  "Reel " + printf.replace_control_chars(short.reel) + note + " lacks " + total + ":\n"
+}
+
+// A paragraph for each shortfall, in order, with a line for each of its gaps.
+spec fn paragraphs_by_reel(rate: Rate, shortfalls: [Shortfall]) -> [u8] {
+  last = shortfalls.last() else return []
+  earlier = paragraphs_by_reel(rate, shortfalls[..shortfalls.size - 1])
+  earlier + heading_for(last) + last.gaps.flat_map(gap => line_for(rate, gap, "")) + "\n"
+}
+
 fn log_note(is_reel_logged: Bool) -> Str {
   if is_reel_logged { "" } else { ", which is in no log," }
 }
@@ -96,6 +109,12 @@ fn gap_lines(rate: Rate, gaps: [Span], suffix: Str) -> Text {
 
 fn edit_paragraphs(list: Timeline, verdicts: [Verdict]) -> Text {
   require verdicts.size == list.clips.size
+  claim result == paragraphs(list, verdicts)
+  claim if every verdict in verdicts { verdict.passes() } {
+    result.is_empty()
+  } else {
+    result.starts_with("E")
+  }
 
   var text = ""
   for at, verdict in verdicts {
@@ -118,13 +137,23 @@ fn edit_paragraphs(list: Timeline, verdicts: [Verdict]) -> Text {
 }
 
 fn reel_heading(short: Shortfall) -> Text {
+  proved require are_apart(short.gaps)
+  claim result == heading_for(short)
+
   reel = printf.replace_control_chars(short.reel)
   "Reel {reel}{log_note(short.is_reel_logged)} lacks {short.frame_count().with_noun("frame")}:\n"
 }
 
 fn reel_paragraphs(rate: Rate, shortfalls: [Shortfall]) -> Text {
+  proved require every short in shortfalls { are_apart(short.gaps) }
+  claim result == paragraphs_by_reel(rate, shortfalls)
+  claim if shortfalls.is_empty() { result.is_empty() } else { result.starts_with("R") }
+
   var text = ""
-  for short in shortfalls {
+  for at, short in shortfalls {
+    invariant text == paragraphs_by_reel(rate, shortfalls[..at])
+    invariant if at == 0 { text.is_empty() } else { text.starts_with("R") }
+
     text.add(reel_heading(short))
     text.add(gap_lines(rate, short.gaps, ""))
     text.add("\n")
@@ -135,13 +164,15 @@ fn reel_paragraphs(rate: Rate, shortfalls: [Shortfall]) -> Text {
 
 pub fn write(list: Timeline, verdicts: [Verdict], grouping: Grouping = :by_edit) -> Text {
   require verdicts.size == list.clips.size
-  claim if grouping is :by_edit {
-    result
-      == paragraphs(list, verdicts)
-        + summary(list, failed_edits(list, verdicts).size)
-        + sound_line(list.sound_event_count)
-  }
 
+  // The grouping chooses the paragraphs, and has no say in the lines after them.
+  claim result
+    == (match grouping {
+      :by_edit => paragraphs(list, verdicts)
+      :by_reel => paragraphs_by_reel(list.rate, shortfall.by_reel(list, verdicts))
+    })
+      + summary(list, failed_edits(list, verdicts).size)
+      + sound_line(list.sound_event_count)
   claim result.starts_with("OK") == every verdict in verdicts { verdict.passes() }
 
   var text = match grouping {
