@@ -1,6 +1,6 @@
 // Decides what each clip lacks.
 import ./camera_log { CameraLog }
-import ./footage { Footage, Recording, covers_daily, mentions, was_recorded }
+import ./footage { Footage, Recording, covers_daily, is_same_time, mentions, was_recorded }
 import ./spans { Span, are_apart, covers, holds }
 import ./timecode { Rate }
 import ./timeline { Clip, Timeline, fits_in_a_day }
@@ -41,6 +41,15 @@ pub spec fn Verdict.lacks(self, frame: Int) -> Bool {
   covers(@head_handle, frame) or covers(@shot, frame) or covers(@tail_handle, frame)
 }
 
+pub proof fn lacking_daily_is_lacking_once(verdict: Verdict, rate: Rate, frame: Int) {
+  claim verdict.lacks_daily(rate, frame)
+    == any other: Int { verdict.lacks(other) and is_same_time(rate, other, frame) }
+
+  footage.covering_daily_is_covering_once(rate, verdict.head_handle, frame)
+  footage.covering_daily_is_covering_once(rate, verdict.shot, frame)
+  footage.covering_daily_is_covering_once(rate, verdict.tail_handle, frame)
+}
+
 // Each gap is filed under the part that it lies in. A part's gaps are in order, and never touch.
 spec fn Verdict.is_filed_under(self, clip: Clip) -> Bool {
   (every frame: Int {
@@ -60,9 +69,21 @@ spec fn Verdict.is_filed_under(self, clip: Clip) -> Bool {
 // The log at this position has a reel that the list uses, but counts its frames differently.
 pub data WrongRate { log: Int, reel: Text }
 
-spec fn is_logged(logs: [CameraLog], rate: Rate, reel: Str, frame: Int) -> Bool {
+pub spec fn is_logged(logs: [CameraLog], rate: Rate, reel: Str, frame: Int) -> Bool {
   any log in logs {
     log.rate == rate and was_recorded(rate, log.recordings, reel, frame)
+  }
+}
+
+pub proof fn logs_repeat_daily(logs: [CameraLog], rate: Rate, reel: Str, frame: Int) {
+  claim is_logged(logs, rate, reel, frame)
+    == is_logged(logs, rate, reel, frame.floor_mod(rate.per_day()))
+
+  prove every log in logs {
+    was_recorded(rate, log.recordings, reel, frame)
+      == was_recorded(rate, log.recordings, reel, frame.floor_mod(rate.per_day()))
+  } by {
+    footage.only_time_of_day_matters(rate, log.recordings, reel, frame)
   }
 }
 
@@ -71,6 +92,16 @@ pub spec fn has_all_footage(list: Timeline, logs: [CameraLog]) -> Bool {
   every clip in list.clips {
     every frame: Int {
       if clip.needs(frame) { is_logged(logs, list.rate, clip.reel, frame) }
+    }
+  }
+}
+
+// Each clip's verdict has just the frames that it needs and that weren't logged.
+pub spec fn are_verdicts_on(list: Timeline, logs: [CameraLog], verdicts: [Verdict]) -> Bool {
+  verdicts.size == list.clips.size and every at, clip in list.clips {
+    every frame: Int {
+      verdicts[at].lacks(frame)
+        == (clip.needs(frame) and not is_logged(logs, list.rate, clip.reel, frame))
     }
   }
 }
@@ -160,15 +191,7 @@ fn judge(clip: Clip, recorded: Footage) -> Verdict {
 pub fn check(list: Timeline, logs: [CameraLog]) -> List<Verdict> {
   claim fails == has_wrong_rate(list, logs)
   claim if fails wrong { wrong.is_true_of(list, logs) }
-  claim if succeeds {
-    result.size == list.clips.size and every at, clip in list.clips {
-      every frame: Int {
-        result[at].lacks(frame)
-          == (clip.needs(frame) and not is_logged(logs, list.rate, clip.reel, frame))
-      }
-    }
-  }
-
+  claim if succeeds { are_verdicts_on(list, logs, result) }
   claim if succeeds {
     every at, clip in list.clips { result[at].is_filed_under(clip) }
   }

@@ -93,7 +93,7 @@ pub fn Footage.of(rate: Rate, recordings: [Recording]) -> Footage {
   Footage { rate, reels }
 }
 
-proof fn only_time_of_day_matters(rate: Rate, recordings: [Recording], reel: Str, frame: Int) {
+pub proof fn only_time_of_day_matters(rate: Rate, recordings: [Recording], reel: Str, frame: Int) {
   claim was_recorded(rate, recordings, reel, frame)
     == was_recorded(rate, recordings, reel, frame.floor_mod(rate.per_day()))
 }
@@ -221,4 +221,29 @@ pub fn join_on_clock(rate: Rate, spans: [Span]) -> List<Span> {
 proof fn covers_every_day_alike(rate: Rate, spans: [Span], frame: Int) {
   claim covers_daily(rate, spans, frame)
     == covers_daily(rate, spans, frame.floor_mod(rate.per_day()))
+}
+
+pub spec fn is_same_time(rate: Rate, frame: Int, other: Int) -> Bool {
+  frame.floor_mod(rate.per_day()) == other.floor_mod(rate.per_day())
+}
+
+pub proof fn covering_daily_is_covering_once(rate: Rate, spans: [Span], frame: Int) {
+  claim covers_daily(rate, spans, frame)
+    == any other: Int { covers(spans, other) and is_same_time(rate, other, frame) }
+
+  prove every span in spans {
+    is_daily_in(rate, span, frame)
+      == any other: Int { span.has(other) and is_same_time(rate, other, frame) }
+  } by {
+    a_daily_span_has_it_once(rate, span, frame)
+  }
+}
+
+proof fn a_daily_span_has_it_once(rate: Rate, span: Span, frame: Int) {
+  claim is_daily_in(rate, span, frame)
+    == any other: Int { span.has(other) and is_same_time(rate, other, frame) }
+
+  spec first = span.start + (frame - span.start).floor_mod(rate.per_day())
+  prove is_same_time(rate, first, frame)
+  prove span.has(first) == is_daily_in(rate, span, frame)
 }
