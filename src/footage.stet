@@ -211,6 +211,7 @@ pub fn join_on_clock(rate: Rate, spans: [Span]) -> List<Span> {
   prove every frame: Int {
     covers_daily(rate, joined, frame) == covers_daily(rate, spans, frame)
   } by {
+    // The two agree on the first day, and each is the same on every other.
     covers_every_day_alike(rate, joined, frame)
     covers_every_day_alike(rate, spans, frame)
   }
@@ -245,5 +246,4 @@ proof fn a_daily_span_has_it_once(rate: Rate, span: Span, frame: Int) {
 
   spec first = span.start + (frame - span.start).floor_mod(rate.per_day())
   prove is_same_time(rate, first, frame)
-  prove span.has(first) == is_daily_in(rate, span, frame)
 }

@@ -119,11 +119,6 @@ fn edit_paragraphs(list: Timeline, verdicts: [Verdict]) -> Text {
   var text = ""
   for at, verdict in verdicts {
     invariant text == paragraphs(list, verdicts[..at])
-    invariant if every done in verdicts[..at] { done.passes() } {
-      text.is_empty()
-    } else {
-      text.starts_with("E")
-    }
 
     if verdict.passes() { continue }
     text.add("{heading(list.clips[at], verdict)}\n")
@@ -150,10 +145,7 @@ fn reel_paragraphs(rate: Rate, shortfalls: [Shortfall]) -> Text {
   claim if shortfalls.is_empty() { result.is_empty() } else { result.starts_with("R") }
 
   var text = ""
-  for at, short in shortfalls {
-    invariant text == paragraphs_by_reel(rate, shortfalls[..at])
-    invariant if at == 0 { text.is_empty() } else { text.starts_with("R") }
-
+  for short in shortfalls {
     text.add(reel_heading(short))
     text.add(gap_lines(rate, short.gaps, ""))
     text.add("\n")

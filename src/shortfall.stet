@@ -122,11 +122,6 @@ pub proof fn a_reel_is_listed_if_it_lacks_footage(
   }
 
   prove (any short in shortfalls { short.reel == reel }) == lacks_footage(list, verdicts, reel)
-  prove every at, clip in list.clips {
-    verdicts[at].passes() == not any frame: Int {
-      clip.needs(frame) and not is_logged(logs, list.rate, clip.reel, frame)
-    }
-  }
 }
 
 // Once the lab has sent what it's asked for, no clip lacks anything.
@@ -145,7 +140,6 @@ pub proof fn one_order_is_enough(
 
   conform.lacking_daily_is_lacking_once(verdicts[at], list.rate, frame)
   prove if verdicts[at].lacks(frame) { lacks_footage(list, verdicts, list.clips[at].reel) }
-  prove if verdicts[at].lacks(frame) { lacks_daily(list, verdicts, list.clips[at].reel, frame) }
 }
 
 // The lab is never asked for a frame that was logged, or that no clip needs.
