@@ -42,9 +42,6 @@
 - A file that isn't UTF-8 is refused as a whole, with no line number.
 - A gap that runs from a handle into the shot is reported as two ranges, one for each, unless the
   report is by reel.
-- `--by-reel` prints a paragraph for each reel in place of the edits', in byte order of their names.
-  Its ranges are those that its edits lack, sorted by IN, and joined where they overlap or touch.
-  The heading's count is their sum.
 - A CMX line may be indented, whatever its kind. Its keywords, `BL` and `BLACK` are in capitals.
 - `1` and `001` are the same number in a CMX list, for blends and for `M2`. The report shows each as
   it's written.

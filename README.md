@@ -23,6 +23,30 @@ Name the list first, and then one or more logs. The example prints:
 It exits with 0 if nothing is missing, and 1 if something is. If the input can't be checked, it says
 where and why, and exits with 2. If the report can't be written, it exits with 3.
 
+## By reel
+
+To ask a lab for what's missing, `--by-reel` lists it reel by reel, for either kind of list:
+
+    tmp/main --by-reel examples/night.edl examples/night.log
+
+That prints:
+
+    Reel A001 lacks 29 frames:
+      22:15:05;08 22:15:05;12  4 frames
+      22:29:59;05 22:30:00;00  25 frames
+
+    Reel B007, which is in no log, lacks 60 frames:
+      01:00:00;00 01:00:02;00  60 frames
+
+    FAILED: footage is missing from 3 of 4 edits.
+
+- **Reels** come in order of name, byte by byte, so `B10` is before `B9`, and both are before `a1`.
+- **A reel's ranges** are those that its edits lack, shots and handles alike, sorted by IN. Ranges
+  that overlap or touch become one, so no frame is listed twice. The heading's count is their sum.
+- **Through midnight,** ranges join too. Such a range has its OUT before its IN, and comes last.
+- **A joined range** may last 12 hours or more. A whole day runs from midnight to midnight.
+- **The verdict,** any `Not checked` line, the refusals and the exit code are the same as without it.
+
 ## The files
 
 A plain list has a row of `EDIT REEL IN OUT` for each shot, in order, and then any transition:
@@ -150,6 +174,11 @@ Proved, from the text of the files to the exit code:
 - **The report** has a line for each gap. An edit's gaps are exactly the frames that it needs and
   that no entry for its reel has. Each is under the right part (head handle, shot or tail handle),
   and a part's gaps are in order and never touch. A gap's timecodes and count name its frames.
+- **The report by reel** has a paragraph for a reel exactly when an edit lacks footage from it, once
+  each and in byte order. Its ranges have every frame that those edits lack, and none that's logged
+  or that no edit needs. They're sorted by IN, and never overlap or touch, even through midnight.
+  The heading's count is their sum. The lines after the paragraphs, and whether a check exits with 0
+  or 1, are the same as by edit.
 - **Reels.** A reel is found to be in no log exactly when no log has a row for it. Logs are refused
   for their rate exactly when one at another rate has a reel that the list uses.
 - **Transitions in a plain list.** The two handles add up to the length, and are split as the
@@ -172,6 +201,7 @@ Where the proofs stop:
 Only tested:
 - Reading the command line, and that the command refuses no files but those that it can't read, that
   break the formats, or that are at the wrong rate.
+- That `--by-reel` leaves the refusals as they are, and that a whole day starts at midnight.
 - Telling which kind a list is, which CMX tracks are picture, and that leading zeros don't change an
   event's number. The proofs take those from the code.
 - Which line is blamed when CMX lines don't fit together, or a source has the wrong length.
@@ -182,8 +212,9 @@ Only tested:
 - The heading above an edit's gaps, the wording of refusals, the file and line that they print, and
   that a file's first unreadable line is the one that's shown.
 - How many labels a second has, and how many are skipped, at rates other than 29.97df.
-- Whole reports, against two models, at all 11 rates. One ticks through labels at any time of day,
-  and the other takes ranges of many hours. The first also plays CMX lists a frame at a time. The
-  examples above are tests too.
+- Whole reports, by edit and by reel, against two models, at all 11 rates. One ticks through labels
+  at any time of day, and the other takes ranges of many hours. The first also plays CMX lists a
+  frame at a time. The examples above are tests too.
 - Size. A script checks 100,000 edits against a million log entries, which takes under a second and
-  about 200 MB. Another checks 100,000 CMX dissolves with speeds, in less of both.
+  about 200 MB. Another checks 100,000 CMX dissolves with speeds, in less of both. A third reports
+  by reel on 300,000 edits that all lack footage, from 100,001 reels.

@@ -648,3 +648,15 @@ test "so does its CMX example" with scenarios {
     expect outcome.stdout.starts_with("Edit 001") and readme_shows(outcome.stdout)
   })
 }
+
+test "and its example by reel" with scenarios {
+  arguments = "--by-reel examples/night.edl examples/night.log"
+  expect readme.contains("    tmp/main {arguments}\n")
+  with_tool(() => {
+    write_file("examples/night.edl", example_list)
+    write_file("examples/night.log", example_log)
+    outcome = run_command(arguments)
+    expect outcome.exit_code == 1 and outcome.stderr == ""
+    expect outcome.stdout.starts_with("Reel A001") and readme_shows(outcome.stdout)
+  })
+}
