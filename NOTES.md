@@ -2,8 +2,8 @@
 
 ## Open questions
 - **How does `--by-reel` join ranges at midnight?** The ticket's "lowest IN to highest OUT" would
-  drop frames there, against rules 2 and 5. So ranges are taken to lie on a clock. Those that overlap
-  or touch through midnight become one, whose OUT is before its IN, and which comes last.
+  drop frames there, against rules 2 and 5. So ranges are taken to lie on a clock. Those that
+  overlap or touch through midnight become one, whose OUT is before its IN, and which comes last.
 - **May a joined range last 12 hours or more?** It's taken to, though a log would need it split. A
   reel that lacks the whole day gets one range from midnight to midnight, with a day's frames.
 
@@ -45,8 +45,8 @@
 - A CMX line may be indented, whatever its kind. Its keywords, `BL` and `BLACK` are in capitals.
 - `1` and `001` are the same number in a CMX list, for blends and for `M2`. The report shows each as
   it's written.
-- An `M2` line gives its speed only to lines above it. One below with the same number plays at normal
-  speed, or is refused if its lengths differ.
+- An `M2` line gives its speed only to lines above it. One below with the same number plays at
+  normal speed, or is refused if its lengths differ.
 - The limit of 12 hours on a shot and its tail handle together applies only to a checked line that
   has a speed, and so not to black, sound or a plain list.
 - A SPEED has a digit on both sides of any point, and no plus sign.

@@ -173,7 +173,8 @@ test "so do hours of footage by reel" (
   expected = if failed == 0 {
     "OK: no footage is missing from {count}.\n"
   } else {
-    "Reel A{note} lacks {total}:\n{lines.join("")}\nFAILED: footage is missing from {failed} of {count}.\n"
+    "Reel A{note} lacks {total}:\n{lines.join("")}\n"
+      + "FAILED: footage is missing from {failed} of {count}.\n"
   }
 
   edits = edit_list.parse(list).timeline()
