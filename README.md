@@ -167,13 +167,14 @@ Proved, from the text of the files to the exit code:
 - **No row is skipped.** Every log that's named is read. Each row of a plain list or a log becomes
   one edit or recording, with the reel, range and transition that its words name. In a CMX list, a
   line that starts with a digit is checked, is black, is sound, or is refused.
-- **Bad lines.** A list or a log is read successfully exactly when it follows the formats above. If
-  it's CMX or opens with a rate, and a line can't be read by itself, the line that's blamed really is
-  wrong. A recording of up to 12 hours is refused if its IN and OUT are swapped, even if it runs
-  through midnight. A list is never checked at another rate than `--rate`.
-- **The report** has a line for each gap. An edit's gaps are exactly the frames that it needs and
-  that no entry for its reel has. Each is under the right part (head handle, shot or tail handle),
-  and a part's gaps are in order and never touch. A gap's timecodes and count name its frames.
+- **Bad files.** A list or a log that breaks the formats above is refused, and each format's reader
+  accepts every file that follows it. If a line is blamed because it can't be read, it really is
+  wrong, provided that the file is CMX or opens with a rate. A recording of up to 12 hours is refused
+  if its IN and OUT are swapped, even if it runs through midnight. If you give `--rate`, the list is
+  never checked at any other.
+- **The report** lists exactly the frames that an edit needs and that no entry for its reel has. Each
+  gap has a line, with the right timecodes, count and part (head handle, shot or tail handle). A
+  part's gaps are in order and never touch.
 - **The report by reel** has a paragraph for a reel exactly when an edit lacks footage from it, once
   each and in byte order. Its ranges have every frame that those edits lack, and none that's logged
   or that no edit needs. They're sorted by IN, and never overlap or touch, even through midnight.
@@ -184,23 +185,25 @@ Proved, from the text of the files to the exit code:
 - **Transitions in a plain list.** The two handles add up to the length, and are split as the
   alignment says. If two neighboring edits pass, both pictures exist for every frame of the blend.
 - **CMX blends and speeds.** Each line gets the speed, shot and tail handle that the rules above give
-  it, and edits and sound events are counted as they say. Every source frame that a checked line puts
-  on screen, to the end of any blend out of it, is one that it needs. A line with no speed needs the
-  same frames as a plain row for the same shot, if that row's transitions start on their cuts.
-- **Labels.** Each is exactly one frame after the one before it, over skipped labels and midnight
-  too. No frame is ever given a skipped label, and at 29.97df those are 00 and 01 of each minute but
-  the tenth.
+  it, and edits and sound events are counted by those rules. Every source frame that a picture line
+  puts on screen is checked, to the end of any blend out of it, unless the line is black. A line with
+  no speed needs the same frames as a plain row for the same shot, if that row's transitions start on
+  their cuts.
+- **Timecodes.** One timecode and the next are exactly one frame apart, over skipped labels and
+  midnight too. No frame is ever given a skipped label. At 29.97df those are 00 and 01 at the start
+  of each minute, except every tenth.
 - **No input** makes the program's own code overflow, or index out of range.
 
 Where the proofs stop:
 - They're about runs that finish, so not one that runs out of memory. They trust Stet's libraries,
   and don't cover `--help`, which also exits with 0.
 - They believe the files. A timecode that's wrong but well written can't be noticed, nor can a
-  swapped recording of more than 12 hours, and a row that starts with `#` is a comment.
+  swapped recording of more than 12 hours, and a row that starts with `#` is a comment. A list that
+  was cut short is checked as it stands if what's left is well written, so it may pass.
 
 Only tested:
-- Reading the command line, and that the command refuses no files but those that it can't read, that
-  break the formats, or that are at the wrong rate.
+- Reading the command line, and that the command as a whole accepts good files. It should refuse only
+  those that it can't read, that break the formats, or that are at the wrong rate.
 - That `--by-reel` leaves the refusals as they are, and that a whole day starts at midnight.
 - Telling which kind a list is, which CMX tracks are picture, and that leading zeros don't change an
   event's number. The proofs take those from the code.
@@ -209,9 +212,12 @@ Only tested:
 - Splitting text into lines. The proofs do that by the same library calls as the code, so a test
   compares it with a model that reads a byte at a time. Which other characters count as breaks is
   tested against Unicode's tables, and joined logs against the same logs apart.
-- The heading above an edit's gaps, the wording of refusals, the file and line that they print, and
-  that a file's first unreadable line is the one that's shown.
-- How many labels a second has, and how many are skipped, at rates other than 29.97df.
+- That the heading above an edit's gaps names the right edit, line and reel, and says whether the
+  reel is in no log.
+- The wording of refusals, the file and line that they print, and that a file's first unreadable line
+  is the one that's shown.
+- That each rate's name, such as `29.97df`, selects that rate. At rates other than 29.97df, how many
+  labels a second has, and how many are skipped.
 - Whole reports, by edit and by reel, against two models, at all 11 rates. One ticks through labels
   at any time of day, and the other takes ranges of many hours. The first also plays CMX lists a
   frame at a time. The examples above are tests too.
