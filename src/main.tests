@@ -371,6 +371,51 @@ test "a reversed shot's gaps read forwards, before its handle's" with scenarios 
   })
 }
 
+const two_seconds = "rate 24\nA 10:00:00:00 10:00:02:00\n"
+
+test "a dissolve into a freeze of the same frame is checked" with scenarios {
+  list = """
+    TITLE: X
+    1 A V C     10:00:01:23 10:00:01:23 01:00:00:00 01:00:00:00
+    1 A V D 012 10:00:01:23 10:00:02:00 01:00:00:00 01:00:02:00
+    M2 A 024.0 10:00:01:23
+    M2 A 000.0 10:00:01:23
+
+    """
+  stdout = """
+    Edit 1 (line 2) on reel A lacks:
+      10:00:02:00 10:00:02:11  11 frames of the tail handle
+
+    FAILED: footage is missing from 1 of 1 edit.
+
+    """
+  with_tool(() => {
+    expect run_at("24", list, two_seconds) == CommandResult { exit_code: 1, stdout }
+  })
+}
+
+const picture_and_shorter_sound = """
+  TITLE: X
+  1 A V C 10:00:00:00 10:00:04:00 01:00:00:00 01:00:04:00
+  1 A A C 10:00:00:00 10:00:02:00 01:00:00:00 01:00:04:00
+
+  """
+
+test "the picture and the sound may each have a speed" with scenarios {
+  list = "{picture_and_shorter_sound}M2 A 024.0 10:00:00:00\nM2 A 012.0 10:00:00:00\n"
+  stdout = """
+    Edit 1 (line 2) on reel A lacks:
+      10:00:02:00 10:00:04:00  48 frames of the shot
+
+    FAILED: footage is missing from 1 of 1 edit.
+    Not checked: 1 sound event.
+
+    """
+  with_tool(() => {
+    expect run_at("24", list, two_seconds) == CommandResult { exit_code: 1, stdout }
+  })
+}
+
 test "--by-reel lists each reel's missing footage once" with scenarios {
   list = """
     rate 24
