@@ -45,11 +45,12 @@
 - A CMX line may be indented, whatever its kind. Its keywords, `BL` and `BLACK` are in capitals.
 - `1` and `001` are the same number in a CMX list, for blends and for `M2`. The report shows each as
   it's written.
-- An `M2` line gives its speed only to lines above it. One below with the same number plays at
-  normal speed, or is refused if its lengths differ.
+- An event line below the last `M2` for its run, reel and SOURCE-IN plays at normal speed, or is
+  refused if its lengths differ.
 - The limit of 12 hours on a shot and its tail handle together applies only to a checked line that
   has a speed, and so not to black, sound or a plain list.
 - A SPEED has a digit on both sides of any point, and no plus sign.
 - In a CMX list, lines that can't be read are looked for first, then broken blends, then `M2` lines
-  that don't match, and then sources of the wrong length. A blend that doesn't fit the line before it
-  is blamed on its own line, and a speed that uses 12 hours on its event line.
+  with no line left to serve, then too few `M2` lines, and then sources of the wrong length. A blend
+  that doesn't fit the line before it is blamed on its own line, too few `M2` lines on the last of
+  them, and a speed that uses 12 hours on its event line.

@@ -142,10 +142,14 @@ the shot's come before the handle's. Each picture event counts as one edit, blac
   which are its tail handle, and it's the only kind of line that may have no record frames. The
   second line needs no head handle. LENGTH is from 1 to the second line's record length.
 - **Without a speed,** a checked line's source and record lengths have to be equal.
-- **`M2 REEL SPEED SOURCE-IN`** gives a speed to each line with that reel and SOURCE-IN, in the
-  latest run of event lines that share a number. It's refused if there's none, or if one has a speed
-  already. SPEED is in frames a second, like `048.0`, `-024.0` or `0`: up to four digits, with an
-  optional minus and up to three decimals.
+- **`M2 REEL SPEED SOURCE-IN`** matches each line above it with that reel and SOURCE-IN, in the
+  latest run of event lines that share a number. It's refused if there's none. SPEED is in frames a
+  second, like `048.0`, `-024.0` or `0`: up to four digits, with an optional minus and up to three
+  decimals.
+- **A lone `M2`** gives its speed to each line that it matches.
+- **Several `M2` lines** for one run, reel and SOURCE-IN go to their lines in order, one each. There
+  must be just as many as the last of them matches, and each must be below the line that it serves.
+  Otherwise the list is refused, at one of those `M2` lines.
 - **At a speed,** SOURCE-OUT need only be a valid timecode. Playing T record frames uses
   T × |SPEED| ÷ labels per second (30 at 29.97) source frames, rounded up, and at least one unless T
   is 0. They start with SOURCE-IN, and run backwards if SPEED is negative. The shot is what the

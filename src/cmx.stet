@@ -346,8 +346,8 @@ spec fn events_among(lines: [Line]) -> List<EventLine> {
 }
 
 spec fn follows_rules(lines: [Line], speeds: Map<Int, Speed>, rate: Rate) -> Bool {
-  follows_speed_rules(lines, lines.size)
-    and are_speeds_of(speeds, lines, lines.size)
+  follows_speed_rules(lines)
+    and are_speeds_of(speeds, lines)
     and are_valid(events_among(lines), speeds, rate)
 }
 

@@ -260,9 +260,21 @@ test "M2 is refused if it reaches no line, or one that has a speed" {
     .starts_with("3: no line")
   expect refusal([a_cut, "2 S A C {source} {record}", doubled]).starts_with("4: no line")
   expect refusal([a_cut, doubled, doubled]) == "4: line 2 has a speed already"
-  expect refusal([a_cut, doubled, a_cut, doubled]) == "5: line 2 has a speed already"
+  expect refusal([a_cut, doubled, doubled, a_cut]) == "4: line 2 has a speed already"
   expect refusal([a_cut, "2 S A C {source} {record}", "M2 S 0 00:00:04:00", "M2 S 0 00:00:04:00"])
     == "5: line 3 has a speed already"
+}
+
+test "several M2 lines for one reel and SOURCE-IN go to their lines in order, one each" {
+  frozen = "M2 A 0 00:00:04:00"
+  lines = each([a_cut, a_cut, doubled, frozen], [a_cut, doubled, a_cut, frozen])
+  expect shots(lines) == [span(100, 150), span(100, 101)]
+  expect shots([a_cut, a_cut, doubled, frozen, a_cut])
+    == [span(100, 150), span(100, 101), span(100, 125)]
+  expect refusal([a_cut, a_cut, doubled, a_cut, frozen])
+    == "6: this M2 matches 3 lines, which have only 2 between them: each line needs its own M2"
+  expect refusal([a_cut, a_cut, doubled, frozen, doubled]) == "6: line 3 has a speed already"
+  expect refusal([a_cut, doubled, frozen, a_cut, a_cut, doubled]).starts_with("4: ")
 }
 
 test "a broken blend is blamed, and not the M2 that it cuts off from its line" {

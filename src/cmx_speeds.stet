@@ -14,108 +14,125 @@ spec fn starts_at(line: Line, reel: [u8], source_in: Int) -> Bool {
   line is :event(event) and event.reel == reel and event.source_in == source_in
 }
 
-// There's an M2 line at `from`, and it gives its speed to the event line at `to`.
-spec fn gives_speed(lines: [Line], from: Int, to: Int) -> Bool {
+// There's an M2 line at `from`, and it matches the event line at `to`.
+spec fn matches(lines: [Line], from: Int, to: Int) -> Bool {
   lines.get(from) is some(:speed(change))
     and is_in_latest_run(lines, to, from)
     and starts_at(lines[to], change.reel, change.source_in)
 }
 
-// Each M2 line before `end` reaches an event line, and none that another reaches.
-pub spec fn follows_speed_rules(lines: [Line], end: Int) -> Bool {
-  (every from in 0..end {
-    if lines.get(from) is some(:speed(_)) {
+// These two M2 lines are for one run, reel and SOURCE-IN.
+spec fn share_a_match(lines: [Line], from: Int, other: Int) -> Bool {
+  any to: Int { matches(lines, from, to) and matches(lines, other, to) }
+}
+
+spec fn is_lone(lines: [Line], from: Int) -> Bool {
+  every other: Int {
+    if share_a_match(lines, from, other) { other == from }
+  }
+}
+
+// A lone M2 line serves each line that it matches. Several go to their lines in order, one each.
+spec fn gives_speed(lines: [Line], from: Int, to: Int) -> Bool {
+  m2_lines_above = range_list(0, from).count(other => share_a_match(lines, from, other))
+  matches_above = range_list(0, to).count(other => matches(lines, from, other))
+  matches(lines, from, to) and (is_lone(lines, from) or m2_lines_above == matches_above)
+}
+
+// Each M2 line serves a line above it, and each line that an M2 matches is served.
+pub spec fn follows_speed_rules(lines: [Line]) -> Bool {
+  (every from, line in lines {
+    if line is :speed(_) {
       any to: Int { gives_speed(lines, from, to) }
     }
   })
-    and every from in 0..end {
-      every other in 0..from {
-        every to: Int {
-          not (gives_speed(lines, from, to) and gives_speed(lines, other, to))
-        }
+    and every from: Int, to: Int {
+      if matches(lines, from, to) {
+        any other: Int { gives_speed(lines, other, to) }
       }
     }
 }
 
-// These are the speeds that the M2 lines before `end` give, and no others.
-pub spec fn are_speeds_of(speeds: Map<Int, Speed>, lines: [Line], end: Int) -> Bool {
-  (every from in 0..end {
-    every to: Int {
-      if gives_speed(lines, from, to) {
-        lines[from] is :speed(change) and speeds.get(to + 1) == change.speed
-      }
+// These are the speeds that the M2 lines give, and no others.
+pub spec fn are_speeds_of(speeds: Map<Int, Speed>, lines: [Line]) -> Bool {
+  (every from: Int, to: Int {
+    if gives_speed(lines, from, to) {
+      lines[from] is :speed(change) and speeds.get(to + 1) == change.speed
     }
   })
     and every line: Int {
       if speeds.has(line) {
-        any from in 0..end { gives_speed(lines, from, line - 1) }
+        any from: Int { gives_speed(lines, from, line - 1) }
       }
     }
 }
 
-// The speed of each event line that has one, by its line number.
-pub fn find_speeds(lines: [Line]) -> Map<Int, Speed> {
-  claim succeeds == follows_speed_rules(lines, lines.size)
-  claim if succeeds { are_speeds_of(result, lines, lines.size) }
-  claim if succeeds {
-    every other: Map<Int, Speed>, line: Int {
-      if are_speeds_of(other, lines, lines.size) { other.get(line) == result.get(line) }
-    }
-  }
+// The M2 lines for one run, reel and SOURCE-IN, and the event lines that the last of them matches.
+// Both lists hold indexes, in order.
+data Group { m2_lines: List<Size> = [], events: List<Size> = [] }
 
+// Each group, by its first event line. Refuses an M2 that has no line left above it to serve.
+fn find_groups(lines: [Line]) -> Map<Int, Group> {
   // The latest run of event lines is kept by reel and SOURCE-IN, since it may be the whole list.
-  var speeds = Map<Int, Speed>(), run = Map<(Text, Int), List<Int>>(), number = ""
+  var groups = Map<Int, Group>(), run = Map<(Text, Int), List<Size>>(), number = ""
   for index, line in lines {
-    invariant follows_speed_rules(lines, index) and are_speeds_of(speeds, lines, index)
-    invariant every at: Int {
-      if is_in_latest_run(lines, at, index) {
-        lines[at] is :event(event) and event.bare_number() == number
-      }
-    }
-
-    invariant every key: (Text, Int), target: Int {
-      (run.get(key) is some(targets) and targets.has(target))
-        == (is_in_latest_run(lines, target - 1, index)
-          and starts_at(lines[target - 1], key.0, key.1))
-    }
-
-    invariant every _, targets in run {
-      targets.size > 0
-        and (every target in targets { target <= index })
-        and every j in 0..targets.size {
-          every i in 0..j { targets[i] < targets[j] }
-        }
-    }
-
     match line {
       :note => {}
       :event(event) => {
         if event.bare_number() != number { (run, number) = (Map(), event.bare_number()) }
-        run.get_or_insert((event.reel, event.source_in), []).push(index + 1)
+        run.get_or_insert((event.reel, event.source_in), []).push(index)
       }
       :speed(change) => {
-        targets = run.get((change.reel, change.source_in)) else fail Mistake {
+        matched = run.get((change.reel, change.source_in)) else fail Mistake {
           line: index + 1,
           message: "no line of the latest number has this reel and SOURCE-IN",
         }
 
-        spec before = speeds
-        for done, target in targets {
-          invariant every other: Int {
-            if targets[..done].has(other) {
-              speeds.get(other) == change.speed and not before.has(other)
-            } else {
-              speeds.get(other) == before.get(other)
-            }
-          }
-
-          if speeds.has(target) {
-            fail Mistake { line: index + 1, message: "line {target} has a speed already" }
-          }
-
-          speeds[target] = change.speed
+        edit group = groups.get_or_insert(matched[0], Group {})
+        if group.m2_lines.size == matched.size {
+          last = matched[matched.size - 1]
+          fail Mistake { line: index + 1, message: "line {last + 1} has a speed already" }
         }
+
+        group.m2_lines.push(index)
+        group.events.extend(matched[group.events.size..])
       }
+    }
+  }
+
+  groups
+}
+
+fn Group.check(self) {
+  count = @m2_lines.size
+  if count > 1 and count != @events.size {
+    message = "this M2 matches {@events.size.with_commas()} lines, which have only "
+      + "{count.with_commas()} between them: each line needs its own M2"
+    fail Mistake { line: @m2_lines[count - 1] + 1, message }
+  }
+}
+
+// The M2 line that serves the event line at this position in the group.
+fn Group.m2_line_for(self, at: Size) -> Size {
+  @m2_lines[if @m2_lines.size == 1 { 0 } else { at }]
+}
+
+// The speed of each event line that has one, by its line number.
+pub fn find_speeds(lines: [Line]) -> Map<Int, Speed> {
+  claim succeeds == follows_speed_rules(lines)
+  claim if succeeds { are_speeds_of(result, lines) }
+  claim if succeeds {
+    every other: Map<Int, Speed>, line: Int {
+      if are_speeds_of(other, lines) { other.get(line) == result.get(line) }
+    }
+  }
+
+  var speeds = Map<Int, Speed>()
+  for _, group in find_groups(lines) {
+    group.check()
+    for at, event in group.events {
+      :speed(change) = lines[group.m2_line_for(at)] else panic("a group's M2 lines are M2 lines")
+      speeds[event + 1] = change.speed
     }
   }
 

@@ -283,6 +283,8 @@ type Nudge = Int where -1 <= it <= 1
 // In quarters of the normal speed, give or take a thousandth of a frame a second.
 data Motion { quarters: Quarters, nudge: Nudge }
 
+const normal_motion = Motion { quarters: 4, nudge: 0 }
+
 // No reel is black.
 data Take { reel: Reel?, first: SourceIn, length: RecordLength, motion: Motion? }
 data Event { is_sound: Bool, outgoing: Take, blend: RecordLength, incoming: Take }
@@ -291,20 +293,24 @@ type Events = List<Event> where it.size <= 4
 
 // The event's lines, adjusted to what the format allows.
 fn takes_of(event: Event) -> List<Take> {
-  first = event.outgoing
+  var first = event.outgoing
   if event.blend == 0 { return [Take { ..first, length: max(first.length, 1) }] }
   var second = Take { ..event.incoming, length: max(event.incoming.length, event.blend) }
-  if are_twins(first, second) { second.motion = first.motion }
+  if are_twins(first, second) and (first.motion is none) != (second.motion is none) {
+    (first.motion, second.motion) =
+      (first.motion else normal_motion, second.motion else normal_motion)
+  }
+
   [first, second]
 }
 
-// One M2 line reaches both.
+// An M2 line for one matches the other too, so both have one or neither does.
 fn are_twins(first: Take, second: Take) -> Bool {
   first.reel == second.reel and first.first == second.first
 }
 
 fn thousandths(speed: Speed, motion: Motion?) -> Int {
-  given = motion else Motion { quarters: 4, nudge: 0 }
+  given = motion else normal_motion
   250 * speed.per_second * given.quarters + given.nudge
 }
 
@@ -320,7 +326,7 @@ fn event_text(speed: Speed, labels: [Text], number: Int, event: Event) -> Text {
     record_in += item.length
     if item.motion is not none {
       written = (F64(thousandths(speed, item.motion)) / 1000.0).to_fixed(3)
-      speed_lines.push_unique("M2 {reel} {written} {labels[item.first]}\n")
+      speed_lines.push("M2 {reel} {written} {labels[item.first]}\n")
     }
   }
 

@@ -39,3 +39,25 @@ code=0
 "$PROGRAM" --rate 25 cut.edl all.log > out || code=$?
 diff expected out
 [ "$code" = 1 ]
+
+# Here 100,000 lines have one reel and SOURCE-IN, so each M2 matches all of the lines above it. Only
+# the last line is fast enough to run past the log.
+awk 'BEGIN {
+  print "TITLE: ONE SOURCE"
+  for (event = 1; event <= 100000; event++) {
+    print "001 A0 V C 05:33:21:00 05:33:22:00 01:00:00:00 01:00:01:00"
+    print "M2 A0", (event == 100000 ? "026.0" : "025.0"), "05:33:21:00"
+  }
+}' > cut.edl
+
+cat > expected <<'END'
+Edit 001 (line 200000) on reel A0 lacks:
+  05:33:22:00 05:33:22:01  1 frame of the shot
+
+FAILED: footage is missing from 1 of 100,000 edits.
+END
+
+code=0
+"$PROGRAM" --rate 25 cut.edl all.log > out || code=$?
+diff expected out
+[ "$code" = 1 ]
