@@ -1,4 +1,6 @@
 // Matches the M2 lines of a CMX list with the event lines that they give a speed to.
+part proofs/cmx_speeds
+
 import ./cmx_line { Line }
 import ./motion { Speed }
 import ./rows { Mistake }
@@ -69,13 +71,39 @@ pub spec fn are_speeds_of(speeds: Map<Int, Speed>, lines: [Line]) -> Bool {
 
 // The M2 lines for one run, reel and SOURCE-IN, and the event lines that the last of them matches.
 // Both lists hold indexes, in order.
-data Group { m2_lines: List<Size> = [], events: List<Size> = [] }
+data Group { m2_lines: List<Int> = [], events: List<Int> = [] }
 
 // Each group, by its first event line. Refuses an M2 that has no line left above it to serve.
 fn find_groups(lines: [Line]) -> Map<Int, Group> {
+  claim if succeeds { are_groups_of(result, lines, lines.size) }
+  claim if fails { not follows_speed_rules(lines) }
+
   // The latest run of event lines is kept by reel and SOURCE-IN, since it may be the whole list.
-  var groups = Map<Int, Group>(), run = Map<(Text, Int), List<Size>>(), number = ""
+  var groups = Map<Int, Group>(), run = Map<(Text, Int), List<Int>>(), number = ""
   for index, line in lines {
+    invariant are_groups_of(groups, lines, index)
+    invariant every at: Int {
+      if is_in_latest_run(lines, at, index) {
+        lines[at] is :event(event) and event.bare_number() == number
+      }
+    }
+
+    invariant every key: (Text, Int), at: Int {
+      (run.get(key) is some(matched) and matched.has(at))
+        == (is_in_latest_run(lines, at, index) and starts_at(lines[at], key.0, key.1))
+    }
+
+    invariant every _, matched in run {
+      matched.size > 0 and is_ascending(matched) and every at in matched { 0 <= at < index }
+    }
+
+    invariant every _, matched in run {
+      if groups.get(matched[0]) is some(group) {
+        group.events.size <= matched.size
+          and every at, event in group.events { event == matched[at] }
+      }
+    }
+
     match line {
       :note => {}
       :event(event) => {
@@ -88,14 +116,26 @@ fn find_groups(lines: [Line]) -> Map<Int, Group> {
           message: "no line of the latest number has this reel and SOURCE-IN",
         }
 
+        prove every to: Int { matched.has(to) == matches(lines, index, to) }
+        prove every from in 0..index {
+          if matches(lines, from, matched[0]) { groups.has(matched[0]) }
+        }
+
+        prove every first, _ in groups {
+          if matches(lines, index, first) { first == matched[0] }
+        }
+
         edit group = groups.get_or_insert(matched[0], Group {})
         if group.m2_lines.size == matched.size {
+          proof group.leaves_none_for(lines, index)
           last = matched[matched.size - 1]
           fail Mistake { line: index + 1, message: "line {last + 1} has a speed already" }
         }
 
         group.m2_lines.push(index)
         group.events.extend(matched[group.events.size..])
+        prove group.events == matched
+        prove group.is_among(lines, index + 1)
       }
     }
   }
@@ -103,9 +143,15 @@ fn find_groups(lines: [Line]) -> Map<Int, Group> {
   groups
 }
 
-fn Group.check(self) {
+fn Group.check(self, lines: [Line]) {
+  proved require @is_among(lines, lines.size)
+  claim succeeds == @has_enough()
+  claim if fails { not follows_speed_rules(lines) }
+
   count = @m2_lines.size
   if count > 1 and count != @events.size {
+    proof @has_one_server(lines, count)
+    prove matches(lines, @m2_lines[count - 1], @events[count])
     message = "this M2 matches {@events.size.with_commas()} lines, which have only "
       + "{count.with_commas()} between them: each line needs its own M2"
     fail Mistake { line: @m2_lines[count - 1] + 1, message }
@@ -113,7 +159,9 @@ fn Group.check(self) {
 }
 
 // The M2 line that serves the event line at this position in the group.
-fn Group.m2_line_for(self, at: Size) -> Size {
+fn Group.m2_line_for(self, at: Size) -> Int {
+  proved require @has_enough() and at < @events.size
+
   @m2_lines[if @m2_lines.size == 1 { 0 } else { at }]
 }
 
@@ -127,14 +175,30 @@ pub fn find_speeds(lines: [Line]) -> Map<Int, Speed> {
     }
   }
 
+  groups = find_groups(lines)
   var speeds = Map<Int, Speed>()
-  for _, group in find_groups(lines) {
-    group.check()
+  for _, group in groups {
+    invariant are_given(speeds, lines)
+    invariant every first, done in groups {
+      if not _rest.has(first) { done.is_served(speeds) }
+    }
+
+    group.check(lines)
+    spec before = speeds
     for at, event in group.events {
+      invariant are_given(speeds, lines)
+      invariant every line: Int {
+        if before.has(line) { speeds.has(line) }
+      }
+
+      invariant every done in group.events[..at] { speeds.has(done + 1) }
+
+      proof group.has_one_server(lines, at)
       :speed(change) = lines[group.m2_line_for(at)] else panic("a group's M2 lines are M2 lines")
       speeds[event + 1] = change.speed
     }
   }
 
+  proof served_groups_follow_the_rules(groups, lines, speeds)
   speeds
 }
