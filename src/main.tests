@@ -401,6 +401,15 @@ const picture_and_shorter_sound = """
 
   """
 
+test "a speed for the sound can't hide missing picture" with scenarios {
+  with_tool(() => {
+    expect run_at("24", "{picture_and_shorter_sound}M2 A 012.0 10:00:00:00\n", two_seconds)
+      == refused(
+        "cut.edl:4: lines 2 and 3 both match, and their timecodes differ: each line needs its own M2"
+      )
+  })
+}
+
 test "the picture and the sound may each have a speed" with scenarios {
   list = "{picture_and_shorter_sound}M2 A 024.0 10:00:00:00\nM2 A 012.0 10:00:00:00\n"
   stdout = """
