@@ -41,6 +41,15 @@ spec fn gives_speed(lines: [Line], from: Int, to: Int) -> Bool {
   matches(lines, from, to) and (is_lone(lines, from) or m2_lines_above == matches_above)
 }
 
+spec fn have_same_timecodes(line: Line, other: Line) -> Bool {
+  line is :event(first)
+    and other is :event(second)
+    and first.source_in == second.source_in
+    and first.source_out == second.source_out
+    and first.record_in == second.record_in
+    and first.record_out == second.record_out
+}
+
 // Each M2 line serves a line above it, and each line that an M2 matches is served.
 pub spec fn follows_speed_rules(lines: [Line]) -> Bool {
   (every from, line in lines {
@@ -172,6 +181,15 @@ pub fn find_speeds(lines: [Line]) -> Map<Int, Speed> {
   claim if succeeds {
     every other: Map<Int, Speed>, line: Int {
       if are_speeds_of(other, lines) { other.get(line) == result.get(line) }
+    }
+  }
+
+  // One M2 never gives its speed to two lines whose timecodes differ.
+  claim if succeeds {
+    every from: Int, to: Int, other: Int {
+      if gives_speed(lines, from, to) and gives_speed(lines, from, other) {
+        have_same_timecodes(lines[to], lines[other])
+      }
     }
   }
 

@@ -3,6 +3,7 @@ import ./cmx_line { EventLine, SpeedLine }
 
 table Piece       | reel: Str {
   event           | "A"
+  later_event     | "A"
   event_elsewhere | "B"
   next_number     | "A"
   speed           | "A"
@@ -27,8 +28,8 @@ fn lines_for(pieces: [Piece]) -> List<Line> {
       blend_frames: 0,
       source_in: 100,
       source_out: 125,
-      record_in: 0,
-      record_out: 25,
+      record_in: if piece == :later_event { 25 } else { 0 },
+      record_out: if piece == :later_event { 50 } else { 25 },
     }))
   }
 
@@ -57,7 +58,11 @@ fn pairs_in(pile: Pile) -> List<(Int, Int)>? {
   last = pile.m2_lines.last() else return []
   matched = pile.events.filter(event => event.line < last)
   if matched.is_empty() { return none }
-  if pile.m2_lines.size == 1 { return matched.map(event => (event.line, last)) }
+  ranges = Set.of(matched.map(e => "{e.source_in} {e.source_out} {e.record_in} {e.record_out}"))
+  if pile.m2_lines.size == 1 and ranges.size == 1 {
+    return matched.map(event => (event.line, last))
+  }
+
   if pile.m2_lines.size != matched.size { return none }
   pairs = List.filled_by(matched.size, at => (matched[at].line, pile.m2_lines[at]))
   if pairs.all(((event, m2)) => event < m2) { pairs } else { none }
@@ -85,4 +90,18 @@ test "in every short list, M2 lines go to their own lines, or one that's at faul
     lists = lists.flat_map(list => Piece.all.map(piece => list + [piece]))
     for list in lists { compare_with_model(lines_for(list)) }
   }
+}
+
+test "a lone M2 is refused if any one of its lines differs in any timecode" {
+  count = each(2..=4)
+  var lines = lines_for(List.filled(count, Piece.event) + [Piece.speed])
+  if edit lines[each(0..count)] is :event(event) {
+    match each(0..3) {
+      0 => event.source_out += 1
+      1 => event.record_in += 1
+      else => event.record_out += 1
+    }
+  }
+
+  expect find_speeds(lines) fails Mistake { line: count + 1, .. }
 }
