@@ -21,6 +21,7 @@
 10. No event line is ever skipped: it's checked, black, counted as sound, or refused.
 11. `--by-reel` never changes the verdict or the exit code.
 12. With `--by-reel`, a reel has a paragraph exactly when some edit lacks footage from it.
+13. One `M2` never gives its speed to two lines whose timecodes differ.
 
 ## Other rules
 - Reel names match byte for byte, so case, a no-break space or an accent that's encoded another way

@@ -146,7 +146,8 @@ the shot's come before the handle's. Each picture event counts as one edit, blac
   latest run of event lines that share a number. It's refused if there's none. SPEED is in frames a
   second, like `048.0`, `-024.0` or `0`: up to four digits, with an optional minus and up to three
   decimals.
-- **A lone `M2`** gives its speed to each line that it matches.
+- **A lone `M2`** gives its speed to each line that it matches. It may serve several only if all four
+  of their timecodes are the same. Otherwise it's refused, and each line needs its own `M2`.
 - **Several `M2` lines** for one run, reel and SOURCE-IN go to their lines in order, one each. There
   must be just as many as the last of them matches, and each must be below the line that it serves.
   Otherwise the list is refused, at one of those `M2` lines.

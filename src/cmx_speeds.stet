@@ -50,7 +50,8 @@ spec fn have_same_timecodes(line: Line, other: Line) -> Bool {
     and first.record_out == second.record_out
 }
 
-// Each M2 line serves a line above it, and each line that an M2 matches is served.
+// Each M2 line serves a line above it, and each line that an M2 matches is served. Lines that one
+// M2 serves have the same timecodes.
 pub spec fn follows_speed_rules(lines: [Line]) -> Bool {
   (every from, line in lines {
     if line is :speed(_) {
@@ -60,6 +61,11 @@ pub spec fn follows_speed_rules(lines: [Line]) -> Bool {
     and every from: Int, to: Int {
       if matches(lines, from, to) {
         any other: Int { gives_speed(lines, other, to) }
+      }
+    }
+    and every from: Int, to: Int, other: Int {
+      if gives_speed(lines, from, to) and gives_speed(lines, from, other) {
+        have_same_timecodes(lines[to], lines[other])
       }
     }
 }
@@ -152,24 +158,42 @@ fn find_groups(lines: [Line]) -> Map<Int, Group> {
   groups
 }
 
+fn timecodes(line: Line) -> (Int, Int, Int, Int)? {
+  :event(event) = line else return none
+  (event.source_in, event.source_out, event.record_in, event.record_out)
+}
+
+// Refuses a group whose lines need more M2 lines than it has.
 fn Group.check(self, lines: [Line]) {
   proved require @is_among(lines, lines.size)
-  claim succeeds == @has_enough()
+  claim if succeeds { @has_enough(lines) }
   claim if fails { not follows_speed_rules(lines) }
 
   count = @m2_lines.size
-  if count > 1 and count != @events.size {
+  if count == @events.size { return }
+  line = @m2_lines[count - 1] + 1
+  cure = "each line needs its own M2"
+  if count > 1 {
     proof @has_one_server(lines, count)
     prove matches(lines, @m2_lines[count - 1], @events[count])
-    message = "this M2 matches {@events.size.with_commas()} lines, which have only "
-      + "{count.with_commas()} between them: each line needs its own M2"
-    fail Mistake { line: @m2_lines[count - 1] + 1, message }
+    has = "{@events.size.with_commas()} lines, which have only {count.with_commas()} between them"
+    fail Mistake { line, message: "this M2 matches {has}: {cure}" }
+  }
+
+  first = @events[0]
+  for at, other in @events {
+    if timecodes(lines[other]) != timecodes(lines[first]) {
+      proof @serves_in_order(lines, 0, 0)
+      proof @serves_in_order(lines, 0, at)
+      both = "lines {first + 1} and {other + 1} both match"
+      fail Mistake { line, message: "{both}, and their timecodes differ: {cure}" }
+    }
   }
 }
 
 // The M2 line that serves the event line at this position in the group.
 fn Group.m2_line_for(self, at: Size) -> Int {
-  proved require @has_enough() and at < @events.size
+  proved require @m2_lines.size == 1 or at < @m2_lines.size
 
   @m2_lines[if @m2_lines.size == 1 { 0 } else { at }]
 }
@@ -198,7 +222,7 @@ pub fn find_speeds(lines: [Line]) -> Map<Int, Speed> {
   for _, group in groups {
     invariant are_given(speeds, lines)
     invariant every first, done in groups {
-      if not _rest.has(first) { done.is_served(speeds) }
+      if not _rest.has(first) { done.is_served(lines, speeds) }
     }
 
     group.check(lines)

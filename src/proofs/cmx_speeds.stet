@@ -145,7 +145,13 @@ spec fn are_groups_of(groups: Map<Int, Group>, lines: [Line], end: Int) -> Bool 
     }
 }
 
-spec fn Group.has_enough(self) -> Bool { @m2_lines.size == 1 or @m2_lines.size == @events.size }
+// It has an M2 for each event line, or one for lines that all have the same timecodes.
+spec fn Group.has_enough(self, lines: [Line]) -> Bool {
+  @m2_lines.size == @events.size
+    or (@m2_lines.size == 1 and every event in @events {
+      0 <= event < lines.size and have_same_timecodes(lines[@events[0]], lines[event])
+    })
+}
 
 // Each of these speeds is one that an M2 line gives.
 spec fn are_given(speeds: Map<Int, Speed>, lines: [Line]) -> Bool {
@@ -161,8 +167,8 @@ spec fn are_given(speeds: Map<Int, Speed>, lines: [Line]) -> Bool {
     }
 }
 
-spec fn Group.is_served(self, speeds: Map<Int, Speed>) -> Bool {
-  @has_enough() and every event in @events { speeds.has(event + 1) }
+spec fn Group.is_served(self, lines: [Line], speeds: Map<Int, Speed>) -> Bool {
+  @has_enough(lines) and every event in @events { speeds.has(event + 1) }
 }
 
 proof fn served_groups_follow_the_rules(
@@ -171,7 +177,7 @@ proof fn served_groups_follow_the_rules(
   speeds: Map<Int, Speed>,
 ) {
   require are_groups_of(groups, lines, lines.size), are_given(speeds, lines)
-  require every _, group in groups { group.is_served(speeds) }
+  require every _, group in groups { group.is_served(lines, speeds) }
   claim follows_speed_rules(lines) and are_speeds_of(speeds, lines)
 
   prove every _, group in groups {
@@ -187,5 +193,23 @@ proof fn served_groups_follow_the_rules(
 
   prove every from: Int, to: Int {
     if matches(lines, from, to) { speeds.has(to + 1) }
+  }
+
+  prove every _, group in groups {
+    every turn, from in group.m2_lines {
+      every to: Int {
+        if gives_speed(lines, from, to) {
+          have_same_timecodes(lines[group.events[turn]], lines[to])
+        }
+      }
+    }
+  } by {
+    group.members_match(lines, lines.size, from)
+    prove any at, event in group.events { event == to }
+    prove every at, event in group.events {
+      gives_speed(lines, from, event) == (group.m2_lines.size == 1 or at == turn)
+    } by {
+      group.serves_in_order(lines, turn, at)
+    }
   }
 }
