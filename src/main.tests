@@ -154,6 +154,18 @@ test "a comment can't hide the edit after a Unicode line separator" with scenari
   })
 }
 
+const zero_byte = "the line has a zero byte in it: the file may be a failed copy"
+
+test "zero bytes in a comment can't hide the lines that they replaced" with scenarios {
+  list = "TITLE: X\n1 A V C 10:00:00:00 10:00:02:00 01:00:00:00 01:00:02:00\n* FROM CL"
+  log = "rate 24\n# day{"\0".repeat(12)}\nA 10:00:00:00 10:00:02:00\n"
+  with_tool(() => {
+    expect run_at("24", list + "\0".repeat(80), two_seconds) == refused("cut.edl:3: {zero_byte}")
+    expect run_on("rate 24\n1 A 10:00:00:00 10:00:02:00\n", log)
+      == refused("day.log:2: {zero_byte}")
+  })
+}
+
 test "files that start with a byte-order mark can be joined" with scenarios {
   ok = CommandResult { stdout: "OK: no footage is missing from 1 edit.\n" }
   later = each("\u{feff}{one_recording}", "\u{feff}A 10:00:00:00 10:00:01:00")
