@@ -97,6 +97,11 @@ fn read_files(options: Options) -> (Timeline, List<CameraLog>) {
 
   claim if succeeds and options.rate is some(title) { title == result.0.rate.title }
 
+  // A list or a log with a zero byte in it is always refused.
+  claim if succeeds {
+    every io.read_text(_, _) returned text { not text.bytes.has(0) }
+  }
+
   given = given_rate(options)
   list = read_file(options.list, text => read_list(text, given))
   var logs = List<CameraLog>()

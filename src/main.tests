@@ -166,6 +166,48 @@ test "zero bytes in a comment can't hide the lines that they replaced" with scen
   })
 }
 
+const sample_cmx = """
+
+  TITLE: é
+  FCM: NON-DROP FRAME
+  1 A V C 10:00:00:00 10:00:02:00 01:00:00:00 01:00:02:00
+  M2 A 0 10:00:00:00
+  \u{feff}* x
+
+  """
+
+// Good files, with each kind of line that they may have.
+table Sample | arguments: Str             | text: Str {
+  plain      | "sample day.log"           | "\u{feff}rate 24\n\n1 A 10:00:00:00 10:00:02:00 #\n "
+  cmx        | "--rate 24 sample day.log" | sample_cmx
+  log        | "cut.edl day.log sample"   | "rate 25 # é\n\nB 10:00:00:00 10:00:02:00\n#"
+}
+
+// Puts the bytes at each place in each line of each sample, and expects that line to be blamed.
+fn expect_refusal_anywhere(bad: [u8], message: Str) {
+  sample = each(Sample.all)
+  ending = each("\n", "\r\n", "\r")
+  lines = sample.text.split('\n').map(line => copy line.bytes)
+  with_tool(() => {
+    _ = run_on("rate 24\n1 A 10:00:00:00 10:00:02:00", two_seconds)
+    write_file("sample", lines.join(ending))
+    expect run_command(sample.arguments).exit_code == 0
+    for index, line in lines {
+      for at in 0..=line.size {
+        if line[..at].utf8() is none { continue }
+        var damaged = copy lines
+        damaged[index] = concat([line[..at], bad, line[at..]])
+        write_file("sample", damaged.join(ending))
+        expect run_command(sample.arguments) == refused("sample:{index + 1}: {message}")
+      }
+    }
+  })
+}
+
+test "a zero byte is refused with its line, wherever it is" with scenarios {
+  expect_refusal_anywhere([0], zero_byte)
+}
+
 test "files that start with a byte-order mark can be joined" with scenarios {
   ok = CommandResult { stdout: "OK: no footage is missing from 1 edit.\n" }
   later = each("\u{feff}{one_recording}", "\u{feff}A 10:00:00:00 10:00:01:00")
