@@ -22,6 +22,7 @@
 11. `--by-reel` never changes the verdict or the exit code.
 12. With `--by-reel`, a reel has a paragraph exactly when some edit lacks footage from it.
 13. One `M2` never gives its speed to two lines whose timecodes differ.
+14. A list or a log with a zero byte in it is always refused.
 
 ## Other rules
 - Reel names match byte for byte, so case, a no-break space or an accent that's encoded another way
@@ -41,6 +42,7 @@
 - The other kinds of line break, which are refused, are a vertical tab, a form feed, U+0085, U+2028
   and U+2029.
 - A file that isn't UTF-8 is refused as a whole, with no line number.
+- A file's first zero byte is blamed before any other mistake in it, even one on an earlier line.
 - A gap that runs from a handle into the shot is reported as two ranges, one for each, unless the
   report is by reel.
 - A CMX line may be indented, whatever its kind. Its keywords, `BL` and `BLACK` are in capitals.

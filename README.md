@@ -70,7 +70,7 @@ A log has a row of `REEL IN OUT` for each recording, in any order. A reel may be
 - Both are UTF-8, with spaces or tabs between words. A word that starts with `#` begins a comment,
   so don't give an edit a name like `#2`: its row wouldn't be checked.
 - **Lines** end in LF, CR LF or CR, and may start with a byte-order mark. A line with another kind
-  of break in it, or a mark further in, is refused, even if that's in a comment.
+  of break in it, a mark further in, or a zero byte, is refused, even if that's in a comment.
 - **The rate** comes first: `23.976`, `24`, `25`, `29.97`, `29.97df`, `30`, `48`, `50`, `59.94`,
   `59.94df` or `60`. Those with `df` are drop-frame, and `59.94df` skips labels 00 to 03. A reel that
   the list uses has to be logged at the list's rate. A file has one rate, but may repeat its rate

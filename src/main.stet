@@ -42,7 +42,10 @@ type BadInput { message: Text }
 
 fn read_file<T: Owned>(file: cli.File, parse: fn(Str) -> T fails Mistake) -> T {
   text = io.read_text(file.path()) catch e { fail BadInput { message: "{e.unquoted()}" } }
-  parse(text) catch mistake {
+  {
+    rows.refuse_zero_byte(text)
+    parse(text)
+  } catch mistake {
     place = if mistake.line is some(line) { ":{line}" } else { "" }
     fail BadInput { message: "{file.text()}{place}: {mistake.message}" }
   }

@@ -161,6 +161,7 @@ test "zero bytes in a comment can't hide the lines that they replaced" with scen
   log = "rate 24\n# day{"\0".repeat(12)}\nA 10:00:00:00 10:00:02:00\n"
   with_tool(() => {
     expect run_at("24", list + "\0".repeat(80), two_seconds) == refused("cut.edl:3: {zero_byte}")
+    expect run_on("{list}\0", two_seconds) == refused("cut.edl:3: {zero_byte}")  // with no --rate
     expect run_on("rate 24\n1 A 10:00:00:00 10:00:02:00\n", log)
       == refused("day.log:2: {zero_byte}")
   })
@@ -459,7 +460,8 @@ test "a speed for the sound can't hide missing picture" with scenarios {
   with_tool(() => {
     expect run_at("24", "{picture_and_shorter_sound}M2 A 012.0 10:00:00:00\n", two_seconds)
       == refused(
-        "cut.edl:4: lines 2 and 3 both match, and their timecodes differ: each line needs its own M2"
+        "cut.edl:4: lines 2 and 3 both match, and their timecodes differ: each line needs its "
+          + "own M2"
       )
   })
 }

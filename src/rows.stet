@@ -56,6 +56,18 @@ pub fn unify_breaks(text: Str) -> Text {
   text.replace("\r\n", "\n").replace("\r", "\n").replace("\n\u{feff}", "\n")
 }
 
+// The number of the line that goes on from this start of a file.
+fn line_after(start: Str) -> Int { unify_breaks(start).count("\n") + 1 }
+
+// A failed copy can leave zeros in place of whole lines, which a comment would then swallow.
+pub fn refuse_zero_byte(text: Str) {
+  claim fails == text.bytes.has(0)
+
+  (start, some(_)) = text.cut(0) else return
+  message = "the line has a zero byte in it: the file may be a failed copy"
+  fail Mistake { line: line_after(start), message }
+}
+
 pub spec fn is_blank(line: [u8]) -> Bool { words_of(line).size == 0 }
 
 pub spec fn is_row(line: [u8]) -> Bool { words_of(line).first() is some(word) and word != "rate" }
