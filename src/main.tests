@@ -481,6 +481,60 @@ test "the picture and the sound may each have a speed" with scenarios {
   })
 }
 
+test "a speed at the true rate loses no frames" with scenarios {
+  list = """
+    TITLE: X
+    1 A V C 10:00:00:00 10:01:00:00 01:00:00:00 01:01:00:00
+    M2 A 023.976 10:00:00:00
+    2 B V C 11:00:00:00 11:02:00:00 01:01:00:00 01:02:00:00
+    M2 B 047.952 11:00:00:00
+    3 C V C 12:00:00:00 12:02:00:00 01:02:00:00 01:03:00:00
+    M2 C 048.000 12:00:00:00
+
+    """
+  log = """
+    rate 23.976
+    A 10:00:00:00 10:00:59:23
+    B 11:00:00:00 11:01:59:22
+    C 12:00:00:00 12:02:00:00
+
+    """
+  stdout = """
+    Edit 1 (line 2) on reel A lacks:
+      10:00:59:23 10:01:00:00  1 frame of the shot
+
+    Edit 2 (line 4) on reel B lacks:
+      11:01:59:22 11:02:00:00  2 frames of the shot
+
+    FAILED: footage is missing from 2 of 3 edits.
+
+    """
+  with_tool(() => {
+    expect run_at("23.976", list, log) == CommandResult { exit_code: 1, stdout }
+  })
+}
+
+test "nor does one that runs backwards under a dissolve, at drop-frame" with scenarios {
+  list = """
+    TITLE: X
+    1 A V C     10:00:50;00 10:00:10;00 01:00:00;00 01:00:40;00
+    1 B V D 030 11:00:00;00 11:00:02;00 01:00:40;00 01:00:42;00
+    M2 A -029.97 10:00:50;00
+
+    """
+  log = "rate 29.97df\nA 10:00:09;02 10:00:55;00\nB 11:00:00;00 11:00:02;00\n"
+  stdout = """
+    Edit 1 (line 2) on reel A lacks:
+      10:00:09;01 10:00:09;02  1 frame of the tail handle
+
+    FAILED: footage is missing from 1 of 1 edit.
+
+    """
+  with_tool(() => {
+    expect run_at("29.97df", list, log) == CommandResult { exit_code: 1, stdout }
+  })
+}
+
 test "--by-reel lists each reel's missing footage once" with scenarios {
   list = """
     rate 24
