@@ -167,6 +167,18 @@ pub proof fn every_frame_on_screen_is_needed(
   claim clip.needs(on_screen(event, given, rate, elapsed))
 }
 
+// A line whose speed is the rate itself needs the same frames as with no speed.
+pub proof fn the_rate_itself_changes_nothing(
+  event: EventLine,
+  tail: FrameOfDay,
+  speed: Speed,
+  rate: Rate,
+  clip: Clip,
+) {
+  require motion.is_the_rate(rate, speed)
+  claim has_parts_of(event, tail, speed, rate, clip) == has_parts_of(event, tail, none, rate, clip)
+}
+
 // A line with no speed needs the same frames as a plain list's row for the same shot, if the blends
 // at its ends start on their cuts, as CMX's do.
 pub proof fn a_plain_row_needs_the_same(

@@ -238,6 +238,15 @@ test "a first line with no frames starts its tail handle with SOURCE-IN" {
   expect parts_at("0", empty) == (none, span(100, 101))
 }
 
+test "a speed that's the rate's own name changes nothing, however long the shot" {
+  rate = each(Rate.all)
+  end = each("00:00:04:01", "00:01:04:00", "11:00:00:00")
+  list = "TITLE:\n1 A V C 00:00:04:00 {end} 00:00:04:00 {end}\n"
+    + "1 B V D 1001 00:00:00:00 00:10:00:00 {end} {end[..3]}1{end[4..]}\n"
+  with_speed = "{list}M2 A {rate.title.trim_suffix("df")} 00:00:04:00"
+  expect parse(with_speed, rate).clips == parse(list, rate).clips
+}
+
 test "M2 reaches each line of the latest run that has its reel and SOURCE-IN" {
   others = ["1 B V C {source} {record}", "1 A V C {next_points}"]
   expect shots([a_cut, others[0], "* a note", others[1], a_cut, doubled])

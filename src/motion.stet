@@ -50,6 +50,11 @@ pub fn read_speed(word: Str) -> Speed {
   parse_speed(word) else fail Problem { message: "'{word}' isn't a speed, such as 048.0 or -024.0" }
 }
 
+// The speed is the rate as it's named, such as 29.97 at 29.97df, or is its labels per second.
+pub spec fn is_the_rate(rate: Rate, speed: Int) -> Bool {
+  names_speed(rate.title.trim_suffix("df"), speed) or speed == 1000 * rate.per_second
+}
+
 // Whether playing this many record frames uses the source frame that's `step` frames from the
 // first.
 pub spec fn reaches(rate: Rate, speed: Int, record_frames: Int, step: Int) -> Bool {
