@@ -23,6 +23,7 @@
 12. With `--by-reel`, a reel has a paragraph exactly when some edit lacks footage from it.
 13. One `M2` never gives its speed to two lines whose timecodes differ.
 14. A list or a log with a zero byte in it is always refused.
+15. A shot whose speed is the rate itself needs the same frames as with no speed.
 
 ## Other rules
 - Reel names match byte for byte, so case, a no-break space or an accent that's encoded another way

@@ -152,10 +152,12 @@ the shot's come before the handle's. Each picture event counts as one edit, blac
   must be just as many as the last of them matches, and each must be below the line that it serves.
   Otherwise the list is refused, at one of those `M2` lines.
 - **At a speed,** SOURCE-OUT need only be a valid timecode. Playing T record frames uses
-  T × |SPEED| ÷ labels per second (30 at 29.97) source frames, rounded up, and at least one unless T
-  is 0. They start with SOURCE-IN, and run backwards if SPEED is negative. The shot is what the
-  record length uses, and the tail handle is what playing LENGTH longer adds. Together they have to
-  last under 12 hours.
+  T × |SPEED| ÷ NORMAL source frames, rounded up, and at least one unless T is 0. They start with
+  SOURCE-IN, and run backwards if SPEED is negative. The shot is what the record length uses, and the
+  tail handle is what playing LENGTH longer adds. Together they have to last under 12 hours.
+- **NORMAL** is the labels per second (30 at 29.97) if SPEED is a whole number of tenths. Otherwise
+  it's the rate as it's named, such as 23.976, 29.97 or 59.94, drop-frame or not. So at 23.976,
+  `047.952`, `048.0` and `048.000` are all exactly double.
 - **`FCM: DROP FRAME`** or **`FCM: NON-DROP FRAME`** has to agree with the rate, each time.
 - **Ignored** are blank lines, and those that start with `TITLE:`, `*`, `>>>`, `AUD` or
   `EFFECTS NAME IS`. `#` starts no comment.

@@ -149,7 +149,7 @@ spec fn has_parts_of(event: EventLine, tail: Int, given: Speed?, rate: Rate, cli
 // The source frame that's on screen once the line has played for this many record frames.
 spec fn on_screen(event: EventLine, given: Speed?, rate: Rate, elapsed: Int) -> Int {
   speed = given else return event.source_in + elapsed
-  step = elapsed * speed.abs() / (1000 * rate.per_second)
+  step = elapsed * speed.abs() / motion.divisor(rate, speed)
   if speed < 0 { event.source_in - step } else { event.source_in + step }
 }
 

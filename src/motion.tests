@@ -35,8 +35,17 @@ test "part of a frame is a whole one, and a freeze uses one" {
   expect frames_used(:whole_24, each(0, 48_000), 0) == 0
 }
 
-test "a speed is measured against labels a second" {
+test "a speed in whole tenths is measured against labels a second" {
   expect frames_used(:drop_30, 30_000, 10_000) == 10_000
-  expect frames_used(:ntsc_30, 29_970, 10_000) == 9990
+  expect frames_used(:ntsc_30, 29_900, 30_000) == 29_900
   expect frames_used(:ntsc_24, 24_000, 10_000) == 10_000
+}
+
+test "any other is measured against the rate as it's named" {
+  sign = each(1, -1)
+  expect frames_used(each(Rate.ntsc_30, Rate.drop_30), sign * 29_970, 10_000) == 10_000
+  expect frames_used(each(Rate.ntsc_60, Rate.drop_60), sign * 29_970, 10_000) == 5000
+  expect frames_used(:ntsc_24, sign * 47_952, 10_000) == 20_000
+  expect frames_used(:ntsc_24, sign * 24_050, 23_976) == 24_050
+  expect frames_used(:whole_30, sign * 29_970, 10_000) == 9990
 }

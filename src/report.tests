@@ -280,8 +280,9 @@ type RecordLength = Int where 0 <= it <= 4
 type Quarters = Int where -6 <= it <= 6
 type Nudge = Int where -1 <= it <= 1
 
-// In quarters of the normal speed, give or take a thousandth of a frame a second.
-data Motion { quarters: Quarters, nudge: Nudge }
+// In quarters of the labels a second or of the rate as it's named, give or take a thousandth of a
+// frame a second.
+data Motion { quarters: Quarters, nudge: Nudge, is_of_named_rate: Bool = false }
 
 const normal_motion = Motion { quarters: 4, nudge: 0 }
 
@@ -309,9 +310,15 @@ fn are_twins(first: Take, second: Take) -> Bool {
   first.reel == second.reel and first.first == second.first
 }
 
+fn named_rate(speed: Speed) -> Int {
+  (whole, decimals) = speed.title.trim_suffix("df").cut('.')
+  "{whole}{(decimals else "").pad_end(3, '0')}".to_int() else panic("a rate is a number")
+}
+
 fn thousandths(speed: Speed, motion: Motion?) -> Int {
   given = motion else normal_motion
-  250 * speed.per_second * given.quarters + given.nudge
+  normal = if given.is_of_named_rate { named_rate(speed) } else { 1000 * speed.per_second }
+  normal * given.quarters / 4 + given.nudge
 }
 
 fn event_text(speed: Speed, labels: [Text], number: Int, event: Event) -> Text {
@@ -336,10 +343,11 @@ fn event_text(speed: Speed, labels: [Text], number: Int, event: Event) -> Text {
 // Plays the take a record frame at a time, and lists the source frames that the playhead enters.
 fn frames_played(speed: Speed, item: Take, record_frames: Int) -> List<Int> {
   step = thousandths(speed, item.motion)
+  frame_width = if "{step}".ends_with("00") { 1000 * speed.per_second } else { named_rate(speed) }
   var frames = List<Int>(), playhead = 0
   for _ in 0..record_frames {
     playhead += step.abs()
-    while frames.is_empty() or frames.size * speed.per_second * 1000 < playhead {
+    while frames.is_empty() or frames.size * frame_width < playhead {
       frames.push(item.first + step.sign() * frames.size)
     }
   }

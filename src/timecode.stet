@@ -4,19 +4,19 @@
 // has no frame, so it can't show up as a gap.
 
 // `per_second` is how many labels a second has, and `skipped` is how many of them are left out at
-// the start of each minute but the tenth.
-pub table Rate | title: Str | per_second: Int | skipped: Int {
-  ntsc_24      | "23.976"   | 24              | 0
-  whole_24     | "24"       | 24              | 0
-  whole_25     | "25"       | 25              | 0
-  ntsc_30      | "29.97"    | 30              | 0
-  drop_30      | "29.97df"  | 30              | 2
-  whole_30     | "30"       | 30              | 0
-  whole_48     | "48"       | 48              | 0
-  whole_50     | "50"       | 50              | 0
-  ntsc_60      | "59.94"    | 60              | 0
-  drop_60      | "59.94df"  | 60              | 4
-  whole_60     | "60"       | 60              | 0
+// the start of each minute but the tenth. `thousandths` is the rate as it's named, times 1,000.
+pub table Rate | title: Str | per_second: Int | skipped: Int | thousandths: Int {
+  ntsc_24      | "23.976"   | 24              | 0            | 23_976
+  whole_24     | "24"       | 24              | 0            | 24_000
+  whole_25     | "25"       | 25              | 0            | 25_000
+  ntsc_30      | "29.97"    | 30              | 0            | 29_970
+  drop_30      | "29.97df"  | 30              | 2            | 29_970
+  whole_30     | "30"       | 30              | 0            | 30_000
+  whole_48     | "48"       | 48              | 0            | 48_000
+  whole_50     | "50"       | 50              | 0            | 50_000
+  ntsc_60      | "59.94"    | 60              | 0            | 59_940
+  drop_60      | "59.94df"  | 60              | 4            | 59_940
+  whole_60     | "60"       | 60              | 0            | 60_000
 }
 
 pub type Hours = Int where 0 <= it < 24
