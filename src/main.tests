@@ -209,6 +209,17 @@ test "a zero byte is refused with its line, wherever it is" with scenarios {
   expect_refusal_anywhere([0], zero_byte)
 }
 
+const not_utf8 = "it isn't UTF-8 text"
+
+test "a Latin-1 letter in a clip's name is refused with its line" with scenarios {
+  start = "TITLE: X\n1 A V C 10:00:00:00 10:00:02:00 01:00:00:00 01:00:02:00\n* FROM CLIP NAME: caf"
+  with_tool(() => {
+    write_file("cut.edl", concat([start, [0xe9], "\n* TO CLIP NAME: caf", [0xe9], "\n"]))
+    write_file("day.log", two_seconds)
+    expect run_command("--rate 24 cut.edl day.log") == refused("cut.edl:3: {not_utf8}")
+  })
+}
+
 test "files that start with a byte-order mark can be joined" with scenarios {
   ok = CommandResult { stdout: "OK: no footage is missing from 1 edit.\n" }
   later = each("\u{feff}{one_recording}", "\u{feff}A 10:00:00:00 10:00:01:00")
@@ -250,6 +261,16 @@ test "a CMX list needs --rate, and has to agree with it" with scenarios {
     log = "rate 29.97\nA001 10:00:00:00 10:10:00:00\n"
     expect run_at("29.97", "TITLE: WRONG COUNT\nFCM: DROP FRAME\n{event}", log)
       == refused("cut.edl:2: the list is DROP FRAME, but --rate is 29.97")
+  })
+}
+
+const rate_first = "expected the rate first, as in 'rate 29.97df'"
+const rate_or_title = "{rate_first}, but a CMX list has to start with TITLE:"
+
+test "a CMX list with no title is told that it needs one" with scenarios {
+  list = "FCM: NON-DROP FRAME\n1 A V C 10:00:00:00 10:00:02:00 01:00:00:00 01:00:02:00\n"
+  with_tool(() => {
+    expect run_at("24", list, two_seconds) == refused("cut.edl:1: {rate_or_title}")
   })
 }
 
