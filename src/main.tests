@@ -220,6 +220,22 @@ test "a Latin-1 letter in a clip's name is refused with its line" with scenarios
   })
 }
 
+test "so is any byte that isn't UTF-8, wherever it is" with scenarios {
+  // A character that's cut off, one with no start, an overlong line break and a surrogate.
+  kinds: List<List<u8>> = [[0xe2, 0x82], [0x80], [0xc0, 0x8a], [0xed, 0xa0, 0x80]]
+  expect_refusal_anywhere(each(kinds), not_utf8)
+}
+
+test "of a zero and a byte that isn't UTF-8, the first is blamed" with scenarios {
+  with_tool(() => {
+    write_file("cut.edl", one_edit)
+    write_file("day.log", concat(["rate 25\n#\0\n#", [0xe9]]))
+    expect run_command("cut.edl day.log") == refused("day.log:2: {zero_byte}")
+    write_file("day.log", concat(["rate 25\n#", [0xe9], "\n#\0"]))
+    expect run_command("cut.edl day.log") == refused("day.log:2: {not_utf8}")
+  })
+}
+
 test "files that start with a byte-order mark can be joined" with scenarios {
   ok = CommandResult { stdout: "OK: no footage is missing from 1 edit.\n" }
   later = each("\u{feff}{one_recording}", "\u{feff}A 10:00:00:00 10:00:01:00")
@@ -271,6 +287,24 @@ test "a CMX list with no title is told that it needs one" with scenarios {
   list = "FCM: NON-DROP FRAME\n1 A V C 10:00:00:00 10:00:02:00 01:00:00:00 01:00:02:00\n"
   with_tool(() => {
     expect run_at("24", list, two_seconds) == refused("cut.edl:1: {rate_or_title}")
+  })
+}
+
+test "so is any list that opens with neither a rate nor a title, but no log" with scenarios {
+  (above, line) = each(("", 1), ("\u{feff}\r\n# cut 3\r", 3))
+  first = each(
+    "* FROM CLIP NAME: X",
+    "title: X",
+    "TITLE X",
+    "1 A V C 10:00:00:00 10:00:02:00 01:00:00:00 01:00:02:00",
+    "1 A 10:00:00:00 10:00:02:00",
+    "A 10:00:00:00 10:00:02:00",
+  )
+  text = "{above}{first}\nTITLE: X\nrate 24\n"
+  with_tool(() => {
+    expect run_on(text, two_seconds) == refused("cut.edl:{line}: {rate_or_title}")
+    expect run_at("24", text, two_seconds) == refused("cut.edl:{line}: {rate_or_title}")
+    expect run_on(one_edit, text) == refused("day.log:{line}: {rate_first}")
   })
 }
 
