@@ -123,7 +123,11 @@ fn read_edits(text: Str) -> rows.Contents<Edit> {
     }
   }
 
-  rows.read_all(text, row => read_edit(row))
+  rows.read_all(
+    text,
+    row => read_edit(row),
+    opening_hint: ", but a CMX list has to start with TITLE:",
+  )
 }
 
 pub fn parse(text: Str) -> EditList {

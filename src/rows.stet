@@ -136,7 +136,12 @@ fn read_rate_line(words: [Str], earlier: Rate?) -> Rate {
 }
 
 // Passes each row to `read_row`, and keeps what it returns. Stops at the first mistake.
-pub fn read_all<T: Owned + Equal>(text: Str, read_row: fn(Row) -> T fails Problem) -> Contents<T> {
+// `opening_hint` is added to the refusal of a file that doesn't open with its rate.
+pub fn read_all<T: Owned + Equal>(
+  text: Str,
+  read_row: fn(Row) -> T fails Problem,
+  opening_hint: Str = "",
+) -> Contents<T> {
   spec lines = lines_of(text)
   claim if succeeds { follows_layout(lines, result.rate) }
   claim if succeeds {
@@ -207,7 +212,10 @@ pub fn read_all<T: Owned + Equal>(text: Str, read_row: fn(Row) -> T fails Proble
       if words[0] == "rate" {
         rate = read_rate_line(words, rate)
       } else {
-        known = rate else fail Problem { message: "expected the rate first, as in 'rate 29.97df'" }
+        known = rate else fail Problem {
+          message: "expected the rate first, as in 'rate 29.97df'{opening_hint}",
+        }
+
         items.push(read_row(Row { line, rate: known, words }))
       }
     } catch problem {
