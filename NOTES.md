@@ -42,8 +42,8 @@
   of its reels.
 - The other kinds of line break, which are refused, are a vertical tab, a form feed, U+0085, U+2028
   and U+2029.
-- A file that isn't UTF-8 is refused as a whole, with no line number.
-- A file's first zero byte is blamed before any other mistake in it, even one on an earlier line.
+- A file's first byte that's zero or isn't UTF-8 is blamed, by its line, before any other mistake in
+  that file, even one on an earlier line.
 - A gap that runs from a handle into the shot is reported as two ranges, one for each, unless the
   report is by reel.
 - A CMX line may be indented, whatever its kind. Its keywords, `BL` and `BLACK` are in capitals.

@@ -41,11 +41,8 @@ fn Options.grouping(self) -> report.Grouping {
 type BadInput { message: Text }
 
 fn read_file<T: Owned>(file: cli.File, parse: fn(Str) -> T fails Mistake) -> T {
-  text = io.read_text(file.path()) catch e { fail BadInput { message: "{e.unquoted()}" } }
-  {
-    rows.refuse_zero_byte(text)
-    parse(text)
-  } catch mistake {
+  bytes = io.read(file.path()) catch e { fail BadInput { message: "{e.unquoted()}" } }
+  parse(rows.decode(bytes)) catch mistake {
     place = if mistake.line is some(line) { ":{line}" } else { "" }
     fail BadInput { message: "{file.text()}{place}: {mistake.message}" }
   }
@@ -85,15 +82,15 @@ fn given_rate(options: Options) -> Rate? {
 // Reads the list, and every log, from the files that the command line names.
 fn read_files(options: Options) -> (Timeline, List<CameraLog>) {
   claim if succeeds {
-    any io.read_text(path, _) returned text {
-      path == options.list.path() and describes(text, result.0)
+    any io.read(path, _) returned bytes {
+      path == options.list.path() and bytes.utf8() is some(text) and describes(text, result.0)
     }
   }
 
   claim if succeeds {
     result.1.size == options.logs.size and every at, file in options.logs {
-      any io.read_text(path, _) returned text {
-        path == file.path() and result.1[at].is_written_in(text)
+      any io.read(path, _) returned bytes {
+        path == file.path() and bytes.utf8() is some(text) and result.1[at].is_written_in(text)
       }
     }
   }
@@ -102,7 +99,7 @@ fn read_files(options: Options) -> (Timeline, List<CameraLog>) {
 
   // A list or a log with a zero byte in it is always refused.
   claim if succeeds {
-    every io.read_text(_, _) returned text { not text.bytes.has(0) }
+    every io.read(_, _) returned bytes { not bytes.has(0) }
   }
 
   given = given_rate(options)

@@ -99,7 +99,7 @@ test "input that can't be checked exits with 2, and says where" with scenarios {
     expect run_command("cut.edl").exit_code == 2
 
     write_file("binary", [u8(0xff)])
-    expect run_command("cut.edl binary") == refused("binary: it isn't UTF-8 text")
+    expect run_command("cut.edl binary") == refused("binary:1: it isn't UTF-8 text")
   })
 }
 

@@ -57,15 +57,26 @@ pub fn unify_breaks(text: Str) -> Text {
 }
 
 // The number of the line that goes on from this start of a file.
-fn line_after(start: Str) -> Int { unify_breaks(start).count("\n") + 1 }
+fn line_after(start: [u8]) -> Int { unify_breaks(start.utf8_lossy()).count("\n") + 1 }
 
-// A failed copy can leave zeros in place of whole lines, which a comment would then swallow.
-pub fn refuse_zero_byte(text: Str) {
-  claim fails == text.bytes.has(0)
+// A file's bytes as text. Blames the line of the first byte that's zero or isn't UTF-8. A failed
+// copy can leave zeros in place of whole lines, which a comment would then swallow.
+pub fn decode(bytes: [u8]) -> Str {
+  claim succeeds == (is_utf8(bytes) and not bytes.has(0))
+  claim if succeeds { result.bytes == bytes }
 
-  (start, some(_)) = text.cut(0) else return
-  message = "the line has a zero byte in it: the file may be a failed copy"
-  fail Mistake { line: line_after(start), message }
+  (start, after_zero) = bytes.cut(0)
+  text = start.utf8() else {
+    at = start.find_invalid_utf8() else panic("it isn't UTF-8")
+    fail Mistake { line: line_after(start[..at]), message: "it isn't UTF-8 text" }
+  }
+
+  if after_zero is not none {
+    message = "the line has a zero byte in it: the file may be a failed copy"
+    fail Mistake { line: line_after(start), message }
+  }
+
+  text
 }
 
 pub spec fn is_blank(line: [u8]) -> Bool { words_of(line).size == 0 }
