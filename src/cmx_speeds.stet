@@ -150,7 +150,6 @@ fn find_groups(lines: [Line]) -> Map<Int, Group> {
         group.m2_lines.push(index)
         group.events.extend(matched[group.events.size..])
         prove group.events == matched
-        prove group.is_among(lines, index + 1)
       }
     }
   }
@@ -175,7 +174,6 @@ fn Group.check(self, lines: [Line]) {
   cure = "each line needs its own M2"
   if count > 1 {
     proof @has_one_server(lines, count)
-    prove matches(lines, @m2_lines[count - 1], @events[count])
     has = "{@events.size.with_commas()} lines, which have only {count.with_commas()} between them"
     fail Mistake { line, message: "this M2 matches {has}: {cure}" }
   }
@@ -220,8 +218,8 @@ pub fn find_speeds(lines: [Line]) -> Map<Int, Speed> {
   groups = find_groups(lines)
   var speeds = Map<Int, Speed>()
   for _, group in groups {
-    invariant are_given(speeds, lines)
-    invariant every first, done in groups {
+    // No speed is wrong, and each group that's done has all of its speeds.
+    invariant are_given(speeds, lines) and every first, done in groups {
       if not _rest.has(first) { done.is_served(lines, speeds) }
     }
 

@@ -32,14 +32,6 @@ proof fn count_is_size(indexes: [Int], end: Int, is_counted: fn(Int) -> Bool) {
   count_is_size(rest, end - 1, is_counted)
 }
 
-// Two M2 lines that share one match share all that are above both.
-proof fn matches_are_shared(lines: [Line], from: Int, other: Int) {
-  require share_a_match(lines, from, other)
-  claim every to: Int {
-    if matches(lines, from, to) and to < other { matches(lines, other, to) }
-  }
-}
-
 // What `gives_speed` counts are positions in two lists.
 proof fn gives_speed_by_position(lines: [Line], from: Int, above: [Int], events: [Int], at: Int) {
   require is_ascending(above), is_ascending(events), 0 <= at < events.size
@@ -64,16 +56,6 @@ proof fn Group.members_match(self, lines: [Line], end: Int, from: Int) {
   claim every other: Int {
     @m2_lines.has(other) == (other < end and share_a_match(lines, from, other))
   }
-
-  last = @m2_lines[@m2_lines.size - 1]
-  prove matches(lines, from, @events[0]) and matches(lines, last, @events[0])
-  matches_are_shared(lines, from, last)
-  matches_are_shared(lines, last, from)
-  prove every other: Int {
-    if share_a_match(lines, from, other) { matches(lines, other, @events[0]) }
-  } by {
-    matches_are_shared(lines, from, other)
-  }
 }
 
 proof fn Group.serves_in_order(self, lines: [Line], turn: Int, at: Int) {
@@ -86,8 +68,6 @@ proof fn Group.serves_in_order(self, lines: [Line], turn: Int, at: Int) {
     share_a_match(lines, from, @m2_lines[0]) and share_a_match(lines, from, @m2_lines[1])
   }
 
-  prove is_lone(lines, from) == (@m2_lines.size == 1)
-  prove matches(lines, @m2_lines[@m2_lines.size - 1], @events[at])
   gives_speed_by_position(lines, from, @m2_lines[..turn], @events, at)
 }
 
@@ -100,12 +80,6 @@ proof fn Group.has_one_server(self, lines: [Line], at: Int) {
 
   last = @m2_lines[@m2_lines.size - 1]
   @members_match(lines, lines.size, last)
-  prove matches(lines, last, @events[at])
-  prove every from: Int {
-    if matches(lines, from, @events[at]) {
-      share_a_match(lines, last, from) and @m2_lines.has(from)
-    }
-  }
 
   prove every turn, from in @m2_lines {
     gives_speed(lines, from, @events[at]) == (@m2_lines.size == 1 or at == turn)
@@ -119,14 +93,6 @@ proof fn Group.leaves_none_for(self, lines: [Line], from: Int) {
   require @is_among(lines, from), @m2_lines.size == @events.size
   require every to: Int { @events.has(to) == matches(lines, from, to) }
   claim every to: Int { not gives_speed(lines, from, to) }
-
-  last = @m2_lines[@m2_lines.size - 1]
-  @members_match(lines, from, last)
-  prove matches(lines, from, @events[0]) and matches(lines, last, @events[0])
-  prove share_a_match(lines, from, last)
-  prove every other: Int {
-    share_a_match(lines, from, other) == share_a_match(lines, last, other)
-  }
 
   prove every at, to in @events { not gives_speed(lines, from, to) } by {
     gives_speed_by_position(lines, from, @m2_lines, @events, at)
@@ -188,7 +154,6 @@ proof fn served_groups_follow_the_rules(
     }
   } by {
     group.serves_in_order(lines, turn, turn)
-    group.members_match(lines, lines.size, from)
   }
 
   prove every from: Int, to: Int {
@@ -205,11 +170,8 @@ proof fn served_groups_follow_the_rules(
     }
   } by {
     group.members_match(lines, lines.size, from)
-    prove any at, event in group.events { event == to }
     prove every at, event in group.events {
       gives_speed(lines, from, event) == (group.m2_lines.size == 1 or at == turn)
-    } by {
-      group.serves_in_order(lines, turn, at)
     }
   }
 }
