@@ -1,11 +1,9 @@
 # Notes
 
 ## Open questions
-- **How does `--by-reel` join ranges at midnight?** The ticket's "lowest IN to highest OUT" would
-  drop frames there, against rules 2 and 5. So ranges are taken to lie on a clock. Those that
-  overlap or touch through midnight become one, whose OUT is before its IN, and which comes last.
-- **May a joined range last 12 hours or more?** It's taken to, though a log would need it split. A
-  reel that lacks the whole day gets one range from midnight to midnight, with a day's frames.
+- **Should `299.7` count at the true rate?** It's ten times 29.97 and five times 59.94, but it's a
+  whole number of tenths, so it's divided by 30 or 60, as the ticket says. If a list meant the true
+  rate, the shot is checked for one frame in a thousand too few. So is `599.4` at 23.976.
 
 ## Rules that must always hold
 1. An edit passes only if every frame that it needs, handles included, was recorded on its reel.
@@ -58,3 +56,4 @@
   with no line left to serve, then too few `M2` lines, and then sources of the wrong length. A blend
   that doesn't fit the line before it is blamed on its own line, too few `M2` lines on the last of
   them, and a speed that uses 12 hours on its event line.
+- The rules for which line an `M2` serves count black and sound lines like any other.

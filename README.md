@@ -146,23 +146,30 @@ the shot's come before the handle's. Each picture event counts as one edit, blac
   latest run of event lines that share a number. It's refused if there's none. SPEED is in frames a
   second, like `048.0`, `-024.0` or `0`: up to four digits, with an optional minus and up to three
   decimals.
-- **A lone `M2`** gives its speed to each line that it matches. It may serve several only if all four
-  of their timecodes are the same. Otherwise it's refused, and each line needs its own `M2`.
-- **Several `M2` lines** for one run, reel and SOURCE-IN go to their lines in order, one each. There
-  must be just as many as the last of them matches, and each must be below the line that it serves.
-  Otherwise the list is refused, at one of those `M2` lines.
 - **At a speed,** SOURCE-OUT need only be a valid timecode. Playing T record frames uses
-  T × |SPEED| ÷ NORMAL source frames, rounded up, and at least one unless T is 0. They start with
-  SOURCE-IN, and run backwards if SPEED is negative. The shot is what the record length uses, and the
-  tail handle is what playing LENGTH longer adds. Together they have to last under 12 hours.
-- **NORMAL** is the labels per second (30 at 29.97) if SPEED is a whole number of tenths. Otherwise
-  it's the rate as it's named, such as 23.976, 29.97 or 59.94, drop-frame or not. So at 23.976,
-  `047.952`, `048.0` and `048.000` are all exactly double.
+  T × |SPEED| ÷ NORMAL source frames, rounded up, and at least one unless T is 0. NORMAL is
+  [given below](#what-a-list-cant-settle). The frames start with SOURCE-IN, and run backwards if
+  SPEED is negative. The shot is what the record length uses, and the tail handle is what playing
+  LENGTH longer adds. Together they have to last under 12 hours.
 - **`FCM: DROP FRAME`** or **`FCM: NON-DROP FRAME`** has to agree with the rate, each time.
 - **Ignored** are blank lines, and those that start with `TITLE:`, `*`, `>>>`, `AUD` or
   `EFFECTS NAME IS`. `#` starts no comment.
 - **Any other line is refused,** including keys and `SPLIT:`, and so is a list with no picture event.
   The rules above for line breaks, timecodes, ranges and logs still apply.
+
+### What a list can't settle
+
+An `M2` doesn't say which of the lines that it matches is meant, or which rate its SPEED counts in.
+A list can't settle those itself, so these rules do:
+
+- **A lone `M2`** serves each line that it matches. It may serve several only if all four of their
+  timecodes are the same. Otherwise it's refused, and each line needs its own `M2`.
+- **Several `M2` lines** for one run, reel and SOURCE-IN go to their lines in order, one each. There
+  must be just as many as the last of them matches, and each must be below the line that it serves.
+  Otherwise the list is refused, at one of those `M2` lines.
+- **NORMAL** is the labels per second (30 at 29.97) if SPEED is a whole number of tenths. Otherwise
+  it's the rate as it's named, such as 23.976, 29.97 or 59.94, drop-frame or not. So at 23.976,
+  `047.952`, `048.0` and `048.000` are all exactly double.
 
 ## What's proved, and what's tested
 
@@ -178,7 +185,7 @@ Proved, from the text of the files to the exit code:
   accepts every file that follows it. If a line is blamed because it can't be read, it really is
   wrong, provided that the file is CMX or opens with a rate. A recording of up to 12 hours is refused
   if its IN and OUT are swapped, even if it runs through midnight. If you give `--rate`, the list is
-  never checked at any other.
+  never checked at any other. A list or a log with a zero byte in it is always refused.
 - **The report** lists exactly the frames that an edit needs and that no entry for its reel has. Each
   gap has a line, with the right timecodes, count and part (head handle, shot or tail handle). A
   part's gaps are in order and never touch.
@@ -195,7 +202,8 @@ Proved, from the text of the files to the exit code:
   it, and edits and sound events are counted by those rules. Every source frame that a picture line
   puts on screen is checked, to the end of any blend out of it, unless the line is black. A line with
   no speed needs the same frames as a plain row for the same shot, if that row's transitions start on
-  their cuts.
+  their cuts. One `M2` never gives its speed to two lines whose timecodes differ. A line whose speed
+  is the rate itself, by name or in labels per second, needs the same frames as with no speed.
 - **Timecodes.** One timecode and the next are exactly one frame apart, over skipped labels and
   midnight too. No frame is ever given a skipped label. At 29.97df those are 00 and 01 at the start
   of each minute, except every tenth.
@@ -222,12 +230,14 @@ Only tested:
 - That the heading above an edit's gaps names the right edit, line and reel, and says whether the
   reel is in no log.
 - The wording of refusals, the file and line that they print, and that a file's first unreadable line
-  is the one that's shown.
+  is the one that's shown, unless it has a byte that's zero or isn't UTF-8. The line of such a byte
+  is tested at each place in each kind of file.
 - That each rate's name, such as `29.97df`, selects that rate. At rates other than 29.97df, how many
   labels a second has, and how many are skipped.
 - Whole reports, by edit and by reel, against two models, at all 11 rates. One ticks through labels
   at any time of day, and the other takes ranges of many hours. The first also plays CMX lists a
   frame at a time. The examples above are tests too.
 - Size. A script checks 100,000 edits against a million log entries, which takes under a second and
-  about 200 MB. Another checks 100,000 CMX dissolves with speeds, in less of both. A third reports
-  by reel on 300,000 edits that all lack footage, from 100,001 reels.
+  about 200 MB. Another checks 100,000 CMX dissolves with speeds, in about the same, and then
+  100,000 lines with one source and an `M2` each. A third reports by reel on 300,000 edits that all
+  lack footage, from 100,001 reels.
