@@ -3,10 +3,22 @@ import server/scenarios { CommandResult, run_command, start_command, write_file 
 
 fn with_tool(scene: fn()) { scenarios.run(main, autostart: false, scene) }
 
-fn run_on(list: Str, log: Str) -> CommandResult {
+fn write_inputs(list: [u8], log: [u8]) {
   write_file("cut.edl", list)
   write_file("day.log", log)
-  run_command("cut.edl day.log")
+}
+
+// Runs the command on cut.edl and day.log, and then on day2.log and so on for any other logs.
+fn run_on(list: [u8], log: [u8], options: Str = "", other_logs: [Str] = []) -> CommandResult {
+  write_inputs(list, log)
+  var arguments = "{options} cut.edl day.log"
+  for at, other in other_logs {
+    name = "day{at + 2}.log"
+    write_file(name, other)
+    arguments += " {name}"
+  }
+
+  run_command(arguments)
 }
 
 fn refused(message: Str) -> CommandResult {
@@ -15,6 +27,8 @@ fn refused(message: Str) -> CommandResult {
 
 const one_edit = "rate 25\n1 A 10:00:00:00 10:00:01:00"
 const one_recording = "rate 25\nA 10:00:00:00 10:00:01:00"
+const two_seconds = "rate 24\nA 10:00:00:00 10:00:02:00\n"
+const ten_minutes = "rate 24\nA001 10:00:00:00 10:10:00:00\n"
 
 test "a list passes if all of its footage was recorded" with scenarios {
   with_tool(() => {
@@ -95,6 +109,8 @@ test "input that can't be checked exits with 2, and says where" with scenarios {
     expect run_on("rate 25", one_recording) == refused("cut.edl: the list has no edits")
     expect run_on(one_edit, "rate 24\nA 10:00:00:00 10:00:01:00")
       == refused("day.log: reel A is logged at 24, but the list is at 25")
+
+    write_inputs(one_edit, one_recording)
     expect run_command("cut.edl gone") == refused("gone: no such file or folder")
     expect run_command("cut.edl").exit_code == 2
 
@@ -105,18 +121,16 @@ test "input that can't be checked exits with 2, and says where" with scenarios {
 
 test "--rate has to be the list's own" with scenarios {
   with_tool(() => {
-    plain = run_on(one_edit, one_recording)
-    expect run_command("--rate 25 cut.edl day.log") == plain
-    expect run_command("--rate 24 cut.edl day.log")
+    expect run_on(one_edit, one_recording, "--rate 25") == run_on(one_edit, one_recording)
+    expect run_on(one_edit, one_recording, "--rate 24")
       == refused("cut.edl: the list is at 25, but --rate is 24")
-    expect run_command("--rate 26 cut.edl day.log") == refused(
+    expect run_on(one_edit, one_recording, "--rate 26") == refused(
       "--rate: '26' isn't one of the rates 23.976, 24, 25, 29.97, 29.97df, 30, 48, 50, 59.94, "
         + "59.94df, 60"
     )
 
     // These two count their frames alike, but aren't the same rate.
-    write_file("cut.edl", "rate 24\n1 A 10:00:00:00 10:00:01:00")
-    expect run_command("--rate 23.976 cut.edl day.log")
+    expect run_on("rate 24\n1 A 10:00:00:00 10:00:01:00", one_recording, "--rate 23.976")
       == refused("cut.edl: the list is at 24, but --rate is 23.976")
   })
 }
@@ -160,7 +174,8 @@ test "zero bytes in a comment can't hide the lines that they replaced" with scen
   list = "TITLE: X\n1 A V C 10:00:00:00 10:00:02:00 01:00:00:00 01:00:02:00\n* FROM CL"
   log = "rate 24\n# day{"\0".repeat(12)}\nA 10:00:00:00 10:00:02:00\n"
   with_tool(() => {
-    expect run_at("24", list + "\0".repeat(80), two_seconds) == refused("cut.edl:3: {zero_byte}")
+    expect run_on(list + "\0".repeat(80), two_seconds, "--rate 24")
+      == refused("cut.edl:3: {zero_byte}")
     expect run_on("{list}\0", two_seconds) == refused("cut.edl:3: {zero_byte}")  // with no --rate
     expect run_on("rate 24\n1 A 10:00:00:00 10:00:02:00\n", log)
       == refused("day.log:2: {zero_byte}")
@@ -190,7 +205,7 @@ fn expect_refusal_anywhere(bad: [u8], message: Str) {
   ending = each("\n", "\r\n", "\r")
   lines = sample.text.split('\n').map(line => copy line.bytes)
   with_tool(() => {
-    _ = run_on("rate 24\n1 A 10:00:00:00 10:00:02:00", two_seconds)
+    write_inputs("rate 24\n1 A 10:00:00:00 10:00:02:00", two_seconds)
     write_file("sample", lines.join(ending))
     expect run_command(sample.arguments).exit_code == 0
     for index, line in lines {
@@ -213,10 +228,9 @@ const not_utf8 = "it isn't UTF-8 text"
 
 test "a Latin-1 letter in a clip's name is refused with its line" with scenarios {
   start = "TITLE: X\n1 A V C 10:00:00:00 10:00:02:00 01:00:00:00 01:00:02:00\n* FROM CLIP NAME: caf"
+  list = concat([start, [0xe9], "\n* TO CLIP NAME: caf", [0xe9], "\n"])
   with_tool(() => {
-    write_file("cut.edl", concat([start, [0xe9], "\n* TO CLIP NAME: caf", [0xe9], "\n"]))
-    write_file("day.log", two_seconds)
-    expect run_command("--rate 24 cut.edl day.log") == refused("cut.edl:3: {not_utf8}")
+    expect run_on(list, two_seconds, "--rate 24") == refused("cut.edl:3: {not_utf8}")
   })
 }
 
@@ -228,11 +242,10 @@ test "so is any byte that isn't UTF-8, wherever it is" with scenarios {
 
 test "of a zero and a byte that isn't UTF-8, the first is blamed" with scenarios {
   with_tool(() => {
-    write_file("cut.edl", one_edit)
-    write_file("day.log", concat(["rate 25\n#\0\n#", [0xe9]]))
-    expect run_command("cut.edl day.log") == refused("day.log:2: {zero_byte}")
-    write_file("day.log", concat(["rate 25\n#", [0xe9], "\n#\0"]))
-    expect run_command("cut.edl day.log") == refused("day.log:2: {not_utf8}")
+    expect run_on(one_edit, concat(["rate 25\n#\0\n#", [0xe9]]))
+      == refused("day.log:2: {zero_byte}")
+    expect run_on(one_edit, concat(["rate 25\n#", [0xe9], "\n#\0"]))
+      == refused("day.log:2: {not_utf8}")
   })
 }
 
@@ -252,30 +265,22 @@ test "a comment can't hide the rate of a joined log that has a byte-order mark" 
 
 test "a report that's lost exits with 3" with scenarios {
   with_tool(() => {
-    _ = run_on(one_edit, one_recording)
+    write_inputs(one_edit, one_recording)
     process = start_command("cut.edl day.log")
     process.close_output()
     expect process.wait_for_exit(1m) == 3
   })
 }
 
-fn run_at(rate: Str, list: Str, log: Str) -> CommandResult {
-  write_file("cut.edl", list)
-  write_file("day.log", log)
-  run_command("--rate {rate} cut.edl day.log")
-}
-
-const ten_minutes = "rate 24\nA001 10:00:00:00 10:10:00:00\n"
-
 test "a CMX list needs --rate, and has to agree with it" with scenarios {
   event = "001  A001  V  C  10:00:00:00 10:00:02:00 01:00:00:00 01:00:02:00\n"
   with_tool(() => {
-    expect run_at("24", "TITLE: ONE\n{event}", ten_minutes)
+    expect run_on("TITLE: ONE\n{event}", ten_minutes, "--rate 24")
       == CommandResult { stdout: "OK: no footage is missing from 1 edit.\n" }
     expect run_on("TITLE: NO RATE\n{event}", ten_minutes)
       == refused("cut.edl: a CMX list needs a rate, as in --rate 24")
     log = "rate 29.97\nA001 10:00:00:00 10:10:00:00\n"
-    expect run_at("29.97", "TITLE: WRONG COUNT\nFCM: DROP FRAME\n{event}", log)
+    expect run_on("TITLE: WRONG COUNT\nFCM: DROP FRAME\n{event}", log, "--rate 29.97")
       == refused("cut.edl:2: the list is DROP FRAME, but --rate is 29.97")
   })
 }
@@ -286,7 +291,7 @@ const rate_or_title = "{rate_first}, but a CMX list has to start with TITLE:"
 test "a CMX list with no title is told that it needs one" with scenarios {
   list = "FCM: NON-DROP FRAME\n1 A V C 10:00:00:00 10:00:02:00 01:00:00:00 01:00:02:00\n"
   with_tool(() => {
-    expect run_at("24", list, two_seconds) == refused("cut.edl:1: {rate_or_title}")
+    expect run_on(list, two_seconds, "--rate 24") == refused("cut.edl:1: {rate_or_title}")
   })
 }
 
@@ -303,7 +308,7 @@ test "so is any list that opens with neither a rate nor a title, but no log" wit
   text = "{above}{first}\nTITLE: X\nrate 24\n"
   with_tool(() => {
     expect run_on(text, two_seconds) == refused("cut.edl:{line}: {rate_or_title}")
-    expect run_at("24", text, two_seconds) == refused("cut.edl:{line}: {rate_or_title}")
+    expect run_on(text, two_seconds, "--rate 24") == refused("cut.edl:{line}: {rate_or_title}")
     expect run_on(one_edit, text) == refused("day.log:{line}: {rate_first}")
   })
 }
@@ -314,8 +319,8 @@ test "black and sound use no reel, so it may be logged at another rate" with sce
   log = "{ten_minutes}BL 10:00:00:00 10:10:00:00"
   stdout = "OK: no footage is missing from 1 edit.\nNot checked: 1 sound event.\n"
   with_tool(() => {
-    expect run_at("25", list, log) == CommandResult { stdout }
-    expect run_at("25", "{list}3 A001 V C {points}", log)
+    expect run_on(list, log, "--rate 25") == CommandResult { stdout }
+    expect run_on("{list}3 A001 V C {points}", log, "--rate 25")
       == refused("day.log: reel A001 is logged at 24, but the list is at 25")
   })
 }
@@ -327,7 +332,7 @@ test "an event whose M2 line was lost is refused" with scenarios {
     002  A001  V  C  10:01:00:00 10:01:04:00 01:00:02:00 01:00:04:00
     """
   with_tool(() => {
-    expect run_at("24", list, ten_minutes) == refused(
+    expect run_on(list, ten_minutes, "--rate 24") == refused(
       "cut.edl:3: the source has 96 frames, but the record has 48, and no M2 gives a speed"
     )
   })
@@ -366,7 +371,7 @@ test "a CMX list with fades, a dissolve and sound passes" with scenarios {
 
     """
   with_tool(() => {
-    expect run_at("24", list.replace("\n", "\r\n"), log) == CommandResult { stdout }
+    expect run_on(list.replace("\n", "\r\n"), log, "--rate 24") == CommandResult { stdout }
   })
 }
 
@@ -400,7 +405,7 @@ test "both lines of a wipe get a paragraph, and count as one edit" with scenario
 
     """
   with_tool(() => {
-    expect run_at("29.97df", list, log) == CommandResult { exit_code: 1, stdout }
+    expect run_on(list, log, "--rate 29.97df") == CommandResult { exit_code: 1, stdout }
   })
 }
 
@@ -412,7 +417,7 @@ test "a dissolve whose first line was lost is refused" with scenarios {
     002  A001  V  D 012  10:01:00:00 10:01:02:00 01:00:02:00 01:00:04:00
     """
   with_tool(() => {
-    expect run_at("24", list, ten_minutes) == refused(
+    expect run_on(list, ten_minutes, "--rate 24") == refused(
       "cut.edl:4: a dissolve or wipe has to follow a C with its number and track, whose "
         + "RECORD-OUT is its RECORD-IN"
     )
@@ -449,7 +454,7 @@ test "fast, slow and frozen shots need the frames that they play" with scenarios
 
     """
   with_tool(() => {
-    expect run_at("23.976", list, log) == CommandResult { exit_code: 1, stdout }
+    expect run_on(list, log, "--rate 23.976") == CommandResult { exit_code: 1, stdout }
   })
 }
 
@@ -477,11 +482,9 @@ test "a reversed shot's gaps read forwards, before its handle's" with scenarios 
 
     """
   with_tool(() => {
-    expect run_at("25", list, log) == CommandResult { exit_code: 1, stdout }
+    expect run_on(list, log, "--rate 25") == CommandResult { exit_code: 1, stdout }
   })
 }
-
-const two_seconds = "rate 24\nA 10:00:00:00 10:00:02:00\n"
 
 test "a dissolve into a freeze of the same frame is checked" with scenarios {
   list = """
@@ -500,7 +503,7 @@ test "a dissolve into a freeze of the same frame is checked" with scenarios {
 
     """
   with_tool(() => {
-    expect run_at("24", list, two_seconds) == CommandResult { exit_code: 1, stdout }
+    expect run_on(list, two_seconds, "--rate 24") == CommandResult { exit_code: 1, stdout }
   })
 }
 
@@ -513,7 +516,7 @@ const picture_and_shorter_sound = """
 
 test "a speed for the sound can't hide missing picture" with scenarios {
   with_tool(() => {
-    expect run_at("24", "{picture_and_shorter_sound}M2 A 012.0 10:00:00:00\n", two_seconds)
+    expect run_on("{picture_and_shorter_sound}M2 A 012.0 10:00:00:00\n", two_seconds, "--rate 24")
       == refused(
         "cut.edl:4: lines 2 and 3 both match, and their timecodes differ: each line needs its "
           + "own M2"
@@ -532,7 +535,7 @@ test "the picture and the sound may each have a speed" with scenarios {
 
     """
   with_tool(() => {
-    expect run_at("24", list, two_seconds) == CommandResult { exit_code: 1, stdout }
+    expect run_on(list, two_seconds, "--rate 24") == CommandResult { exit_code: 1, stdout }
   })
 }
 
@@ -565,7 +568,7 @@ test "a speed at the true rate loses no frames" with scenarios {
 
     """
   with_tool(() => {
-    expect run_at("23.976", list, log) == CommandResult { exit_code: 1, stdout }
+    expect run_on(list, log, "--rate 23.976") == CommandResult { exit_code: 1, stdout }
   })
 }
 
@@ -586,7 +589,7 @@ test "nor does one that runs backwards under a dissolve, at drop-frame" with sce
 
     """
   with_tool(() => {
-    expect run_at("29.97df", list, log) == CommandResult { exit_code: 1, stdout }
+    expect run_on(list, log, "--rate 29.97df") == CommandResult { exit_code: 1, stdout }
   })
 }
 
@@ -619,9 +622,7 @@ test "--by-reel lists each reel's missing footage once" with scenarios {
 
     """
   with_tool(() => {
-    write_file("cut.edl", list)
-    write_file("day1.log", log)
-    expect run_command("--by-reel cut.edl day1.log") == CommandResult { exit_code: 1, stdout }
+    expect run_on(list, log, "--by-reel") == CommandResult { exit_code: 1, stdout }
   })
 }
 
@@ -654,10 +655,7 @@ test "by reel, shots and handles join, and a recorded frame keeps ranges apart" 
 
     """
   with_tool(() => {
-    write_file("cut.edl", list)
-    write_file("day1.log", first_log)
-    write_file("day2.log", second_log)
-    expect run_command("--by-reel cut.edl day1.log day2.log")
+    expect run_on(list, first_log, "--by-reel", other_logs: [second_log])
       == CommandResult { exit_code: 1, stdout }
   })
 }
@@ -693,10 +691,7 @@ test "a CMX list can be reported by reel" with scenarios {
 
     """
   with_tool(() => {
-    write_file("cut.edl", list)
-    write_file("day1.log", log)
-    expect run_command("--rate 24 --by-reel cut.edl day1.log")
-      == CommandResult { exit_code: 1, stdout }
+    expect run_on(list, log, "--rate 24 --by-reel") == CommandResult { exit_code: 1, stdout }
   })
 }
 
@@ -724,9 +719,7 @@ test "reels that are in no log come in byte order" with scenarios {
 
     """
   with_tool(() => {
-    write_file("cut.edl", list)
-    write_file("day1.log", log)
-    expect run_command("--by-reel cut.edl day1.log") == CommandResult { exit_code: 1, stdout }
+    expect run_on(list, log, "--by-reel") == CommandResult { exit_code: 1, stdout }
   })
 }
 
@@ -750,24 +743,16 @@ test "a list that passes prints the same by reel" with scenarios {
 
     """
   with_tool(() => {
-    write_file("cut.edl", list)
-    write_file("day1.log", log)
-    expect run_command("--by-reel --rate 25 cut.edl day1.log") == CommandResult { stdout }
+    expect run_on(list, log, "--by-reel --rate 25") == CommandResult { stdout }
   })
-}
-
-fn run_by_reel(list: Str, log: Str) -> CommandResult {
-  write_file("cut.edl", list)
-  write_file("day.log", log)
-  run_command("--by-reel cut.edl day.log")
 }
 
 test "a mistake is refused in the same way by reel" with scenarios {
   list = "rate 24\n001 B007 01:00:00:00 01:00:02:00\n002 A001 10:00:00:00 10:00:02:24\n"
   with_tool(() => {
-    expect run_by_reel(list, "rate 24\nA001 10:00:00:00 10:00:05:00\n")
+    expect run_on(list, "rate 24\nA001 10:00:00:00 10:00:05:00\n", "--by-reel")
       == refused("cut.edl:3: 10:00:02:24 doesn't exist: frames go up to 23")
-    expect run_by_reel(one_edit, "rate 24\nA 10:00:00:00 10:00:01:00")
+    expect run_on(one_edit, "rate 24\nA 10:00:00:00 10:00:01:00", "--by-reel")
       == refused("day.log: reel A is logged at 24, but the list is at 25")
   })
 }
@@ -789,7 +774,7 @@ test "by reel, ranges join through midnight and over skipped labels" with scenar
 
     """
   with_tool(() => {
-    expect run_by_reel(list, "rate 29.97df") == CommandResult { exit_code: 1, stdout }
+    expect run_on(list, "rate 29.97df", "--by-reel") == CommandResult { exit_code: 1, stdout }
   })
 }
 
@@ -808,7 +793,7 @@ test "a reel that lacks the whole day has one range, from midnight" with scenari
 
     """
   with_tool(() => {
-    expect run_by_reel(list, "rate 25") == CommandResult { exit_code: 1, stdout }
+    expect run_on(list, "rate 25", "--by-reel") == CommandResult { exit_code: 1, stdout }
   })
 }
 
@@ -826,13 +811,18 @@ test "reels whose escapes are hidden still have a paragraph each" with scenarios
 
     """
   with_tool(() => {
-    expect run_by_reel(list, "rate 25") == CommandResult { exit_code: 1, stdout }
+    expect run_on(list, "rate 25", "--by-reel") == CommandResult { exit_code: 1, stdout }
   })
 }
 
 const readme: [u8] = embed "../README.md"
-const example_list: [u8] = embed "../examples/night.edl"
-const example_log: [u8] = embed "../examples/night.log"
+const example_files = embed "../examples/"
+
+table Example | arguments: Str                                    | opening: Str {
+  cmx         | "--rate 29.97df examples/night_cmx.edl examples/night.log" | "Edit 001"
+  plain       | "examples/night.edl examples/night.log"           | "Edit 001"
+  by_reel     | "--by-reel examples/night.edl examples/night.log" | "Reel A001"
+}
 
 // Whether README.md has this text as a whole indented block.
 fn readme_shows(text: [u8]) -> Bool {
@@ -841,41 +831,17 @@ fn readme_shows(text: [u8]) -> Bool {
   readme.contains(block) and not readme.contains("{block}    ")
 }
 
-test "the example in README.md prints what it says" with scenarios {
-  arguments = "examples/night.edl examples/night.log"
-  expect readme.contains("    tmp/main {arguments}\n")
-  expect readme_shows(example_list) and readme_shows(example_log)
+test "each example in README.md has the files and prints the report that it shows" with scenarios {
+  example = each(Example.all)
+  expect readme.contains("    tmp/main {example.arguments}\n")
   with_tool(() => {
-    write_file("examples/night.edl", example_list)
-    write_file("examples/night.log", example_log)
-    outcome = run_command(arguments)
-    expect outcome.exit_code == 1 and outcome.stderr == ""
-    expect outcome.stdout.starts_with("Edit 001") and readme_shows(outcome.stdout)
-  })
-}
+    for (name, contents) in example_files {
+      expect readme_shows(contents)
+      write_file("examples/{name}", contents)
+    }
 
-const example_cmx: [u8] = embed "../examples/night_cmx.edl"
-
-test "so does its CMX example" with scenarios {
-  arguments = "--rate 29.97df examples/night_cmx.edl examples/night.log"
-  expect readme.contains("    tmp/main {arguments}\n") and readme_shows(example_cmx)
-  with_tool(() => {
-    write_file("examples/night_cmx.edl", example_cmx)
-    write_file("examples/night.log", example_log)
-    outcome = run_command(arguments)
+    outcome = run_command(example.arguments)
     expect outcome.exit_code == 1 and outcome.stderr == ""
-    expect outcome.stdout.starts_with("Edit 001") and readme_shows(outcome.stdout)
-  })
-}
-
-test "and its example by reel" with scenarios {
-  arguments = "--by-reel examples/night.edl examples/night.log"
-  expect readme.contains("    tmp/main {arguments}\n")
-  with_tool(() => {
-    write_file("examples/night.edl", example_list)
-    write_file("examples/night.log", example_log)
-    outcome = run_command(arguments)
-    expect outcome.exit_code == 1 and outcome.stderr == ""
-    expect outcome.stdout.starts_with("Reel A001") and readme_shows(outcome.stdout)
+    expect outcome.stdout.starts_with(example.opening) and readme_shows(outcome.stdout)
   })
 }
