@@ -63,12 +63,12 @@ test "a list needs a picture event, though black will do" {
   expect list_of(["1 BL V C {source} {record}"]).clips.is_empty()
 }
 
-test "notes are ignored" {
+test "blank lines, titles and comments in a CMX list are ignored" {
   note = each("", " \t", "TITLE: 2", "*", "*X", " * X", ">>> X", "AUD 3", "EFFECTS NAME IS X")
   expect list_of([note, a_cut, note]).clips.map(clip => clip.line) == [3]
 }
 
-test "any other line is refused" {
+test "a CMX line that isn't a note, an event or an M2 is refused" {
   other = each(
     "# a comment",
     "#{a_cut}",
@@ -310,7 +310,7 @@ test "at a speed, the shot and its tail handle last under 12 hours together" {
   expect refusal([first, a_dissolve, fast]) == "2: at its speed, the source lasts 12 hours or more"
 }
 
-test "that limit isn't for black, sound or a line with no speed" {
+test "the 12-hour limit on shot and handle isn't for black, sound or a line with no speed" {
   hours = "00:00:00:00 11:00:00:00"
   expect refusal(["1 BL V C {hours} {hours}", "M2 BL 9999 00:00:00:00"]) == "accepted"
   expect refusal([a_cut, "2 S A C {hours} {hours}", "M2 S 9999 00:00:00:00"]) == "accepted"

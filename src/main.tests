@@ -234,7 +234,7 @@ test "a Latin-1 letter in a clip's name is refused with its line" with scenarios
   })
 }
 
-test "so is any byte that isn't UTF-8, wherever it is" with scenarios {
+test "a byte that isn't UTF-8 is refused with its line, wherever it is" with scenarios {
   // A character that's cut off, one with no start, an overlong line break and a surrogate.
   kinds: List<List<u8>> = [[0xe2, 0x82], [0x80], [0xc0, 0x8a], [0xed, 0xa0, 0x80]]
   expect_refusal_anywhere(each(kinds), not_utf8)
@@ -295,7 +295,7 @@ test "a CMX list with no title is told that it needs one" with scenarios {
   })
 }
 
-test "so is any list that opens with neither a rate nor a title, but no log" with scenarios {
+test "a list that opens with no rate or title is told of TITLE:, and a log isn't" with scenarios {
   (above, line) = each(("", 1), ("\u{feff}\r\n# cut 3\r", 3))
   first = each(
     "* FROM CLIP NAME: X",
@@ -572,7 +572,7 @@ test "a speed at the true rate loses no frames" with scenarios {
   })
 }
 
-test "nor does one that runs backwards under a dissolve, at drop-frame" with scenarios {
+test "a reversed shot at the true rate loses no frames under a dissolve" with scenarios {
   list = """
     TITLE: X
     1 A V C     10:00:50;00 10:00:10;00 01:00:00;00 01:00:40;00
@@ -695,7 +695,7 @@ test "a CMX list can be reported by reel" with scenarios {
   })
 }
 
-test "reels that are in no log come in byte order" with scenarios {
+test "by reel, reels that are in no log come in byte order" with scenarios {
   list = """
     rate 29.97df
     1 a1  08:00:00;00 08:00:00;01
@@ -797,7 +797,7 @@ test "a reel that lacks the whole day has one range, from midnight" with scenari
   })
 }
 
-test "reels whose escapes are hidden still have a paragraph each" with scenarios {
+test "by reel, reels whose escapes are hidden still have a paragraph each" with scenarios {
   list = "rate 25\n1 A\u{1b} 10:00:00:00 10:00:01:00\n2 A\u{7} 10:00:01:00 10:00:02:00"
   heading = "Reel A\u{fffd}, which is in no log, lacks 25 frames:"
   stdout = """

@@ -41,7 +41,7 @@ test "a speed in whole tenths is measured against labels a second" {
   expect frames_used(:ntsc_24, 24_000, 10_000) == 10_000
 }
 
-test "any other is measured against the rate as it's named" {
+test "a speed that isn't in whole tenths is measured against the rate as it's named" {
   sign = each(1, -1)
   expect frames_used(each(Rate.ntsc_30, Rate.drop_30), sign * 29_970, 10_000) == 10_000
   expect frames_used(each(Rate.ntsc_60, Rate.drop_60), sign * 29_970, 10_000) == 5000

@@ -182,15 +182,20 @@ fn compare_with_model(speed: Speed, scene: Scene, shots: [Shot], entries: [Entry
   expect report_for(list, logs, :by_reel) == regrouped(expected, labels, entries)
 }
 
-test "the report matches the model" (speed: Speed, shots: Shots, entries: [Entry]) {
+test "a plain list's report matches the model" (speed: Speed, shots: Shots, entries: [Entry]) {
   for scene in hard_scenes { compare_with_model(speed, scene, shots, entries) }
 }
 
-test "it does at any time of day" (speed: Speed, scene: Scene, shots: Shots, entries: [Entry]) {
+test "a plain list's report matches the model at any time of day" (
+  speed: Speed,
+  scene: Scene,
+  shots: Shots,
+  entries: [Entry],
+) {
   compare_with_model(speed, scene, shots, entries)
 }
 
-test "it does at the end of each minute of the day, at each rate" {
+test "a plain list's report matches the model at the end of each minute, at each rate" {
   speed = each(Speed.all)
   shots = [Shot { reel: :a, first: 16, length: 8, blend: 0, point: :center }]
   entries = [Entry { reel: :a, first: 17, length: 2, is_in_second_log: false }]
@@ -228,7 +233,11 @@ fn damaged(text: Str, position: u16, new_byte: u8?) -> Text {
   bytes.utf8_lossy()
 }
 
-test "damaged input is reported on or refused" (in_list: Bool, position: u16, new_byte: u8?) {
+test "a damaged plain list or log is reported on or refused" (
+  in_list: Bool,
+  position: u16,
+  new_byte: u8?,
+) {
   var list = "rate 29.97df # x\n1 A 23:59:59;00 00:01:00;02\n2 B 00:00:00;00 00:10:00;00 wipe 9 end"
   var log = "rate 29.97df\r\nA 23:00:00;00 00:00:00;00\r\nB 00:00:00;00 11:59:59;29\r\n"
   expect report_for(list, [log]) succeeds

@@ -81,7 +81,7 @@ data Case {
 }
 
 // The shot under test is on reel A, between two on reel B that have all that they need.
-test "hours of footage match the model" (case: Case) {
+test "a report on hours of footage matches the model" (case: Case) {
   speed = case.speed
   hour = frames_in_hour(speed)
   shot = frames_of(case.shot, hour, case.offset)
@@ -150,7 +150,7 @@ fn is_lacking(wanted: [Frames], recorded: [Frames], day: Int, frame: Int) -> Boo
 type Shots = List<Period> where 1 <= it.size <= 8
 type Entries = List<Period> where it.size <= 2
 
-test "so do hours of footage by reel" (
+test "a report by reel on hours of footage matches the model" (
   speed: Speed,
   offset: Offset,
   shots: Shots,
