@@ -28,7 +28,7 @@ pub fn refused(message: Str) -> CommandResult {
 pub const one_edit = "rate 25\n1 A 10:00:00:00 10:00:01:00"
 pub const one_recording = "rate 25\nA 10:00:00:00 10:00:01:00"
 pub const two_seconds = "rate 24\nA 10:00:00:00 10:00:02:00\n"
-const ten_minutes = "rate 24\nA001 10:00:00:00 10:10:00:00\n"
+pub const ten_minutes = "rate 24\nA001 10:00:00:00 10:10:00:00\n"
 
 test "a list passes if all of its footage was recorded" with scenarios {
   with_tool(() => {
@@ -269,326 +269,5 @@ test "a report that's lost exits with 3" with scenarios {
     process = start_command("cut.edl day.log")
     process.close_output()
     expect process.wait_for_exit(1m) == 3
-  })
-}
-
-test "a CMX list needs --rate, and has to agree with it" with scenarios {
-  event = "001  A001  V  C  10:00:00:00 10:00:02:00 01:00:00:00 01:00:02:00\n"
-  with_tool(() => {
-    expect run_on("TITLE: ONE\n{event}", ten_minutes, "--rate 24")
-      == CommandResult { stdout: "OK: no footage is missing from 1 edit.\n" }
-    expect run_on("TITLE: NO RATE\n{event}", ten_minutes)
-      == refused("cut.edl: a CMX list needs a rate, as in --rate 24")
-    log = "rate 29.97\nA001 10:00:00:00 10:10:00:00\n"
-    expect run_on("TITLE: WRONG COUNT\nFCM: DROP FRAME\n{event}", log, "--rate 29.97")
-      == refused("cut.edl:2: the list is DROP FRAME, but --rate is 29.97")
-  })
-}
-
-const rate_first = "expected the rate first, as in 'rate 29.97df'"
-const rate_or_title = "{rate_first}, but a CMX list has to start with TITLE:"
-
-test "a CMX list with no title is told that it needs one" with scenarios {
-  list = "FCM: NON-DROP FRAME\n1 A V C 10:00:00:00 10:00:02:00 01:00:00:00 01:00:02:00\n"
-  with_tool(() => {
-    expect run_on(list, two_seconds, "--rate 24") == refused("cut.edl:1: {rate_or_title}")
-  })
-}
-
-test "a list that opens with no rate or title is told of TITLE:, and a log isn't" with scenarios {
-  (above, line) = each(("", 1), ("\u{feff}\r\n# cut 3\r", 3))
-  first = each(
-    "* FROM CLIP NAME: X",
-    "title: X",
-    "TITLE X",
-    "1 A V C 10:00:00:00 10:00:02:00 01:00:00:00 01:00:02:00",
-    "1 A 10:00:00:00 10:00:02:00",
-    "A 10:00:00:00 10:00:02:00",
-  )
-  text = "{above}{first}\nTITLE: X\nrate 24\n"
-  with_tool(() => {
-    expect run_on(text, two_seconds) == refused("cut.edl:{line}: {rate_or_title}")
-    expect run_on(text, two_seconds, "--rate 24") == refused("cut.edl:{line}: {rate_or_title}")
-    expect run_on(one_edit, text) == refused("day.log:{line}: {rate_first}")
-  })
-}
-
-test "black and sound use no reel, so it may be logged at another rate" with scenarios {
-  points = "10:00:00:00 10:00:02:00 01:00:00:00 01:00:02:00"
-  list = "TITLE:\n1 BL V C {points}\n2 A001 A C {points}\n"
-  log = "{ten_minutes}BL 10:00:00:00 10:10:00:00"
-  stdout = "OK: no footage is missing from 1 edit.\nNot checked: 1 sound event.\n"
-  with_tool(() => {
-    expect run_on(list, log, "--rate 25") == CommandResult { stdout }
-    expect run_on("{list}3 A001 V C {points}", log, "--rate 25")
-      == refused("day.log: reel A001 is logged at 24, but the list is at 25")
-  })
-}
-
-test "an event whose M2 line was lost is refused" with scenarios {
-  list = """
-    TITLE: LOST SPEED
-    001  A001  V  C  10:00:00:00 10:00:02:00 01:00:00:00 01:00:02:00
-    002  A001  V  C  10:01:00:00 10:01:04:00 01:00:02:00 01:00:04:00
-    """
-  with_tool(() => {
-    expect run_on(list, ten_minutes, "--rate 24") == refused(
-      "cut.edl:3: the source has 96 frames, but the record has 48, and no M2 gives a speed"
-    )
-  })
-}
-
-test "a CMX list with fades, a dissolve and sound passes" with scenarios {
-  list = """
-    TITLE: REEL 1 LOCKED #3
-    FCM: NON-DROP FRAME
-
-    001  BL       V     C        00:00:00:00 00:00:00:00 01:00:00:00 01:00:00:00
-    001  A001     V     D    024 10:00:00:00 10:00:05:00 01:00:00:00 01:00:05:00
-    EFFECTS NAME IS CROSS DISSOLVE
-    * TO CLIP NAME: 12A-3
-
-    002  S014     AA    C        10:00:00:00 10:00:09:00 01:00:00:00 01:00:09:00
-    AUD  3    4
-
-    003  A001     V     C        10:00:05:00 10:00:05:00 01:00:05:00 01:00:05:00
-    003  A002     V     D    012 11:30:00:00 11:30:04:00 01:00:05:00 01:00:09:00
-
-    004  A002     V     C        11:30:04:00 11:30:04:00 01:00:09:00 01:00:09:00
-    004  BLACK    V     D    024 00:00:00:00 00:00:01:00 01:00:09:00 01:00:10:00
-    >>> SOURCE A001 A001 060a2b34
-
-    """
-  log = """
-    rate 24
-    A001 10:00:00:00 10:00:05:12
-    A002 11:30:00:00 11:30:05:00
-
-    """
-  stdout = """
-    OK: no footage is missing from 3 edits.
-    Not checked: 1 sound event.
-
-    """
-  with_tool(() => {
-    expect run_on(list.replace("\n", "\r\n"), log, "--rate 24") == CommandResult { stdout }
-  })
-}
-
-test "both lines of a wipe get a paragraph, and count as one edit" with scenarios {
-  list = """
-    TITLE: NIGHT
-    FCM: DROP FRAME
-    001  A001  AA/V  C        22:14:50:00 22:14:59:20 01:00:00:00 01:00:09:20
-    002  A001  AA/V  C        22:14:59:20 22:14:59:20 01:00:09:20 01:00:09:20
-    002  A002  AA/V  W001 020 23;59;58;00 00;00;02;00 01;00;09;20 01;00;13;20
-    003  B007  B     C        05:00:00;00 05:00:01;00 01:00:13;20 01:00:14;20
-
-    """
-  log = """
-    rate 29.97df
-    A001 22;14;00;02 22;15;00;06
-    A002 23:59:00;02 00:00:01;15
-
-    """
-  stdout = """
-    Edit 002 (line 4) on reel A001 lacks:
-      22:15:00;06 22:15:00;12  6 frames of the tail handle
-
-    Edit 002 (line 5) on reel A002 lacks:
-      00:00:01;15 00:00:02;00  15 frames of the shot
-
-    Edit 003 (line 6) on reel B007, which is in no log, lacks:
-      05:00:00;00 05:00:01;00  30 frames of the shot
-
-    FAILED: footage is missing from 2 of 3 edits.
-
-    """
-  with_tool(() => {
-    expect run_on(list, log, "--rate 29.97df") == CommandResult { exit_code: 1, stdout }
-  })
-}
-
-test "a dissolve whose first line was lost is refused" with scenarios {
-  list = """
-    TITLE: LOST FIRST LINE
-    001  A001  V  C  10:00:00:00 10:00:02:00 01:00:00:00 01:00:02:00
-    * FROM CLIP NAME: 4B-1
-    002  A001  V  D 012  10:01:00:00 10:01:02:00 01:00:02:00 01:00:04:00
-    """
-  with_tool(() => {
-    expect run_on(list, ten_minutes, "--rate 24") == refused(
-      "cut.edl:4: a dissolve or wipe has to follow a C with its number and track, whose "
-        + "RECORD-OUT is its RECORD-IN"
-    )
-  })
-}
-
-test "fast, slow and frozen shots need the frames that they play" with scenarios {
-  list = """
-    TITLE: SPEEDS
-    001  A001  V  C  10:00:00:00 10:00:02:00 01:00:00:00 01:00:02:00
-    001  A001  A  C  10:00:00:00 10:00:02:00 01:00:00:00 01:00:02:00
-    M2   A001  048.0  10:00:00:00
-    002  A001  V  C  10:00:02:12 10:00:03:13 01:00:02:00 01:00:03:01
-    M2   A001  012.0  10:00:02:12
-    003  A001  V  C  10:00:02:23 10:00:03:00 01:00:03:01 01:00:08:01
-    M2   A001  000.0  10:00:02:23
-    004  S002  A2 C  09:00:00:00 09:00:05:00 01:00:03:01 01:00:08:01
-
-    """
-  log = """
-    rate 23.976
-    A001 10:00:00:00 10:00:03:00
-
-    """
-  stdout = """
-    Edit 001 (line 2) on reel A001 lacks:
-      10:00:03:00 10:00:04:00  24 frames of the shot
-
-    Edit 002 (line 5) on reel A001 lacks:
-      10:00:03:00 10:00:03:01  1 frame of the shot
-
-    FAILED: footage is missing from 2 of 3 edits.
-    Not checked: 2 sound events.
-
-    """
-  with_tool(() => {
-    expect run_on(list, log, "--rate 23.976") == CommandResult { exit_code: 1, stdout }
-  })
-}
-
-test "a reversed shot's gaps read forwards, before its handle's" with scenarios {
-  list = """
-    TITLE: REVERSE
-    FCM: NON-DROP FRAME
-    001  A001  V  C      00:00:01:00 23:59:59:00 10:00:00:00 10:00:01:00
-    001  A002  V  D 010  12:00:00:00 12:00:02:00 10:00:01:00 10:00:03:00
-    M2   A001  -050.0  00:00:01:00
-
-    """
-  log = """
-    rate 25
-    A001 23:59:58:10 00:00:01:00
-    A002 12:00:00:00 12:00:02:00
-
-    """
-  stdout = """
-    Edit 001 (line 3) on reel A001 lacks:
-      00:00:01:00 00:00:01:01  1 frame of the shot
-      23:59:58:06 23:59:58:10  4 frames of the tail handle
-
-    FAILED: footage is missing from 1 of 1 edit.
-
-    """
-  with_tool(() => {
-    expect run_on(list, log, "--rate 25") == CommandResult { exit_code: 1, stdout }
-  })
-}
-
-test "a dissolve into a freeze of the same frame is checked" with scenarios {
-  list = """
-    TITLE: X
-    1 A V C     10:00:01:23 10:00:01:23 01:00:00:00 01:00:00:00
-    1 A V D 012 10:00:01:23 10:00:02:00 01:00:00:00 01:00:02:00
-    M2 A 024.0 10:00:01:23
-    M2 A 000.0 10:00:01:23
-
-    """
-  stdout = """
-    Edit 1 (line 2) on reel A lacks:
-      10:00:02:00 10:00:02:11  11 frames of the tail handle
-
-    FAILED: footage is missing from 1 of 1 edit.
-
-    """
-  with_tool(() => {
-    expect run_on(list, two_seconds, "--rate 24") == CommandResult { exit_code: 1, stdout }
-  })
-}
-
-const picture_and_shorter_sound = """
-  TITLE: X
-  1 A V C 10:00:00:00 10:00:04:00 01:00:00:00 01:00:04:00
-  1 A A C 10:00:00:00 10:00:02:00 01:00:00:00 01:00:04:00
-
-  """
-
-test "a speed for the sound can't hide missing picture" with scenarios {
-  with_tool(() => {
-    expect run_on("{picture_and_shorter_sound}M2 A 012.0 10:00:00:00\n", two_seconds, "--rate 24")
-      == refused(
-        "cut.edl:4: lines 2 and 3 both match, and their timecodes differ: each line needs its "
-          + "own M2"
-      )
-  })
-}
-
-test "the picture and the sound may each have a speed" with scenarios {
-  list = "{picture_and_shorter_sound}M2 A 024.0 10:00:00:00\nM2 A 012.0 10:00:00:00\n"
-  stdout = """
-    Edit 1 (line 2) on reel A lacks:
-      10:00:02:00 10:00:04:00  48 frames of the shot
-
-    FAILED: footage is missing from 1 of 1 edit.
-    Not checked: 1 sound event.
-
-    """
-  with_tool(() => {
-    expect run_on(list, two_seconds, "--rate 24") == CommandResult { exit_code: 1, stdout }
-  })
-}
-
-test "a speed at the true rate loses no frames" with scenarios {
-  list = """
-    TITLE: X
-    1 A V C 10:00:00:00 10:01:00:00 01:00:00:00 01:01:00:00
-    M2 A 023.976 10:00:00:00
-    2 B V C 11:00:00:00 11:02:00:00 01:01:00:00 01:02:00:00
-    M2 B 047.952 11:00:00:00
-    3 C V C 12:00:00:00 12:02:00:00 01:02:00:00 01:03:00:00
-    M2 C 048.000 12:00:00:00
-
-    """
-  log = """
-    rate 23.976
-    A 10:00:00:00 10:00:59:23
-    B 11:00:00:00 11:01:59:22
-    C 12:00:00:00 12:02:00:00
-
-    """
-  stdout = """
-    Edit 1 (line 2) on reel A lacks:
-      10:00:59:23 10:01:00:00  1 frame of the shot
-
-    Edit 2 (line 4) on reel B lacks:
-      11:01:59:22 11:02:00:00  2 frames of the shot
-
-    FAILED: footage is missing from 2 of 3 edits.
-
-    """
-  with_tool(() => {
-    expect run_on(list, log, "--rate 23.976") == CommandResult { exit_code: 1, stdout }
-  })
-}
-
-test "a reversed shot at the true rate loses no frames under a dissolve" with scenarios {
-  list = """
-    TITLE: X
-    1 A V C     10:00:50;00 10:00:10;00 01:00:00;00 01:00:40;00
-    1 B V D 030 11:00:00;00 11:00:02;00 01:00:40;00 01:00:42;00
-    M2 A -029.97 10:00:50;00
-
-    """
-  log = "rate 29.97df\nA 10:00:09;02 10:00:55;00\nB 11:00:00;00 11:00:02;00\n"
-  stdout = """
-    Edit 1 (line 2) on reel A lacks:
-      10:00:09;01 10:00:09;02  1 frame of the tail handle
-
-    FAILED: footage is missing from 1 of 1 edit.
-
-    """
-  with_tool(() => {
-    expect run_on(list, log, "--rate 29.97df") == CommandResult { exit_code: 1, stdout }
   })
 }
