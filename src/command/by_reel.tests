@@ -90,6 +90,29 @@ test "by reel, ranges join through midnight and over skipped labels" with scenar
   })
 }
 
+test "by reel, a head handle joins the ranges on both sides of midnight" with scenarios {
+  list = """
+    rate 29.97df
+    1 A 23:59:58;00 00:00:00;00
+    2 B 12:00:10;00 12:00:12;00
+    3 A 00:00:00;05 00:00:01;00 dissolve 10
+    4 A 00:00:59;00 00:01:01;00
+
+    """
+  log = "rate 29.97df\nA 23:59:58;00 23:59:59;00\nB 12:00:10;00 12:00:12;05\n"
+  stdout = """
+    Reel A lacks 118 frames:
+      00:00:59;00 00:01:01;00  58 frames
+      23:59:59;00 00:00:01;00  60 frames
+
+    FAILED: footage is missing from 3 of 4 edits.
+
+    """
+  with_tool(() => {
+    expect run_on(list, log, "--by-reel") == CommandResult { exit_code: 1, stdout }
+  })
+}
+
 test "a reel that lacks the whole day has one range, from midnight" with scenarios {
   list = """
     rate 25
@@ -106,6 +129,32 @@ test "a reel that lacks the whole day has one range, from midnight" with scenari
     """
   with_tool(() => {
     expect run_on(list, "rate 25", "--by-reel") == CommandResult { exit_code: 1, stdout }
+  })
+}
+
+test "by reel, a joined range may last over 12 hours, or the whole day" with scenarios {
+  list = """
+    rate 25
+    1 A 02:00:00:00 11:00:00:00
+    2 A 10:00:00:00 19:00:00:00
+    3 A 18:00:00:00 03:00:00:00
+    4 B 06:00:00:00 13:00:00:00
+    5 B 13:00:00:00 20:00:00:00
+
+    """
+  log = "rate 25\nB 06:00:00:00 06:00:00:01\n"
+  stdout = """
+    Reel A, which is in no log, lacks 2,160,000 frames:
+      00:00:00:00 00:00:00:00  2,160,000 frames
+
+    Reel B lacks 1,259,999 frames:
+      06:00:00:01 20:00:00:00  1,259,999 frames
+
+    FAILED: footage is missing from 5 of 5 edits.
+
+    """
+  with_tool(() => {
+    expect run_on(list, log, "--by-reel") == CommandResult { exit_code: 1, stdout }
   })
 }
 

@@ -1,4 +1,4 @@
-// Runs the command on CMX lists that have no speeds.
+// Runs the command on CMX lists. The rules for speeds have their tests in cmx_speeds.tests.
 import server/scenarios { CommandResult }
 import /src/main { one_edit, refused, run_on, ten_minutes, two_seconds, with_tool }
 
@@ -138,5 +138,39 @@ test "a list that opens with no rate or title is told of TITLE:, and a log isn't
     expect run_on(text, two_seconds) == refused("cut.edl:{line}: {rate_or_title}")
     expect run_on(text, two_seconds, "--rate 24") == refused("cut.edl:{line}: {rate_or_title}")
     expect run_on(one_edit, text) == refused("day.log:{line}: {rate_first}")
+  })
+}
+
+test "README.md's limits on 299.7, BL, reversed shots and reel #7 hold" with scenarios {
+  list = """
+    TITLE: LIMITS
+    1 A  V C 10:00:00:00 10:01:40:00 01:00:00:00 01:00:10:00
+    M2 A 299.7 10:00:00:00
+    2 BL V C 10:00:00:00 10:00:02:00 01:00:10:00 01:00:12:00
+    3 B  V C 11:00:01:29 11:00:03:29 01:00:12:00 01:00:14:00
+    M2 B -030.0 11:00:01:29
+    4 #7 V C 12:00:00:00 12:00:01:00 01:00:14:00 01:00:15:00
+
+    """
+  log = """
+    rate 29.97
+    A 10:00:00:00 10:01:39:26
+    BL 03:00:00:00 03:00:01:00
+    B 11:00:00:00 11:00:02:00
+    #7 12:00:00:00 12:00:01:00
+
+    """
+  stdout = """
+    Edit 1 (line 2) on reel A lacks:
+      10:01:39:26 10:01:39:27  1 frame of the shot
+
+    Edit 4 (line 7) on reel #7, which is in no log, lacks:
+      12:00:00:00 12:00:01:00  30 frames of the shot
+
+    FAILED: footage is missing from 2 of 4 edits.
+
+    """
+  with_tool(() => {
+    expect run_on(list, log, "--rate 29.97") == CommandResult { exit_code: 1, stdout }
   })
 }

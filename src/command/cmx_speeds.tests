@@ -183,3 +183,21 @@ test "the picture and the sound may each have a speed" with scenarios {
     expect run_on(list, two_seconds, "--rate 24") == CommandResult { exit_code: 1, stdout }
   })
 }
+
+test "too few M2 lines for one source are refused at the last of them" with scenarios {
+  list = """
+    TITLE: TOO FEW
+    1 A V  C 10:00:00:00 10:00:02:00 01:00:00:00 01:00:02:00
+    M2 A 012.0 10:00:00:00
+    1 A A  C 10:00:00:00 10:00:02:00 01:00:00:00 01:00:02:00
+    1 A A2 C 10:00:00:00 10:00:02:00 01:00:00:00 01:00:02:00
+    M2 A 012.0 10:00:00:00
+
+    """
+  with_tool(() => {
+    expect run_on(list, two_seconds, "--rate 24") == refused(
+      "cut.edl:6: this M2 matches 3 lines, which have only 2 between them: each line needs its "
+        + "own M2"
+    )
+  })
+}

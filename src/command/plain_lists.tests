@@ -74,3 +74,63 @@ test "a swapped recording through midnight doesn't stand for the rest of the day
       )
   })
 }
+
+test "each alignment of a transition needs its own handles, at 59.94df" with scenarios {
+  list = """
+    rate 59.94df
+    # each alignment
+    1 A 00:00:58;00 00:00:59;55
+    2 B 00:00:00;04 00:00:05;00 dissolve 25
+    3 C 09:00:10;00 09:00:12;00 wipe 30 start
+    4 D 10:01:00;10 10:01:02;00 dissolve 20 end
+
+    """
+  log = """
+    rate 59.94df
+    A 00:00:58;00 00:00:59;55
+    B 00:00:00;04 00:00:05;00
+    C 09:00:10;00 09:00:12;00
+    D 10:01:00;10 10:01:02;00
+
+    """
+  stdout = """
+    Edit 1 (line 3) on reel A lacks:
+      00:00:59;55 00:01:00;12  13 frames of the tail handle
+
+    Edit 2 (line 4) on reel B lacks:
+      23:59:59;52 00:00:00;04  12 frames of the head handle
+      00:00:05;00 00:00:05;30  30 frames of the tail handle
+
+    Edit 4 (line 6) on reel D lacks:
+      10:00:59;46 10:01:00;10  20 frames of the head handle
+
+    FAILED: footage is missing from 3 of 4 edits.
+
+    """
+  with_tool(() => {
+    expect run_on(list, log) == CommandResult { exit_code: 1, stdout }
+  })
+}
+
+test "a log with a label that drop-frame skips is refused at that line" with scenarios {
+  list = "rate 29.97df\n1 A 10:00:50;00 10:01:10;00\n"
+  log = "rate 29.97df\nA 10:00:00;00 10:00:59;29\nA 10:01:00;00 10:02:00;02\n"
+  with_tool(() => {
+    expect run_on(list, log) == refused(
+      "day.log:3: 10:01:00;00 is a label that drop-frame skips: the next frame is 10:01:00;02"
+    )
+  })
+}
+
+test "beside joined logs, one at another rate is refused only for a reel in use" with scenarios {
+  list = "rate 24\n1 A 23:59:58:00 00:00:03:00\n"
+  joined = "\u{feff}rate 24\rA 00:00:00:00 00:00:03:00 # after midnight\r"
+    + "\u{feff}rate 24\r\nA 23:59:00:00 00:00:00:00\r\n"
+  video = "rate 25\nB 10:00:00:00 10:00:01:00\n"
+  with_tool(() => {
+    expect run_on(list, joined, other_logs: [video])
+      == CommandResult { stdout: "OK: no footage is missing from 1 edit.\n" }
+    expect run_on(list, joined, other_logs: ["{video}A 10:00:00:00 10:00:01:00\n"])
+      == refused("day2.log: reel A is logged at 25, but the list is at 24")
+  })
+}
