@@ -1,4 +1,4 @@
-import ./spans { Span }
+import ./spans { Span, span }
 
 // The first of these lines is line 2.
 fn list_of(lines: [Str]) -> Timeline { parse("TITLE: TEST\n{lines.join("\n")}", :whole_25) }
@@ -11,8 +11,6 @@ fn refusal(lines: [Str]) -> Text {
 const source = "00:00:04:00 00:00:05:00"
 const record = "01:00:00:00 01:00:01:00"
 const a_cut = "001 A V C 00:00:04:00 00:00:05:00 01:00:00:00 01:00:01:00"
-
-fn span(start: Int, end: Int) -> Span { Span { start, end } }
 
 test "a list is CMX if its first line that isn't blank starts with TITLE:" {
   before = each("", "\u{feff}", " \t\r\n\n", "\r", "\u{feff}\n\u{feff}", "  ")

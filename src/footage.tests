@@ -1,7 +1,7 @@
+import ./spans { span }
+
 const rate = Rate.whole_24
 const midnight = 24 * 60 * 60 * 24
-
-fn span(start: Int, end: Int) -> Span { Span { start, end } }
 
 fn reel_a(spans: [Span]) -> Footage {
   Footage.of(rate, spans.map(each_span => Recording { reel: "A", span: each_span }))

@@ -1,13 +1,12 @@
 import ./camera_log
 import ./conform
 import ./edit_list
+import ./spans { span }
 
 fn shortfalls(edits: [Str], recordings: [Str]) -> List<Shortfall> {
   list = edit_list.parse("rate 25\n{edits.join("\n")}").timeline()
   by_reel(list, conform.check(list, [camera_log.parse("rate 25\n{recordings.join("\n")}")]))
 }
-
-fn span(start: Int, end: Int) -> Span { Span { start, end } }
 
 const second = "00:00:01:00 00:00:02:00"
 

@@ -1,4 +1,5 @@
-fn span(start: Int, end: Int) -> Span { Span { start, end } }
+// Other modules' tests import this too.
+pub fn span(start: Int, end: Int) -> Span { Span { start, end } }
 
 test "spans that touch or overlap leave no gap, in any order" {
   coverage = Coverage.of([span(20, 30), span(0, 10), span(10, 25), span(2, 4)])
