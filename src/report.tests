@@ -6,7 +6,7 @@ import ./cmx
 import ./edit_list
 import ./notation
 import ./rows
-import ./speeds { Speed }
+import ./models/rates { ModelRate }
 
 fn report_for(list_text: Str, log_texts: [Text], grouping: Grouping = :by_edit) -> Text {
   list = edit_list.parse(list_text).timeline()
@@ -30,18 +30,18 @@ const hard_scenes = [
 const window = 40
 
 // Consecutive labels, of which half come before the end of the scene's second.
-fn labels_around(speed: Speed, scene: Scene) -> List<Text> {
+fn labels_around(rate: ModelRate, scene: Scene) -> List<Text> {
   var labels = List<Text>(), hour = scene.hour, minute = scene.minute, second = scene.second
-  var frame = speed.per_second - window / 2
-  separator = if speed.dropped > 0 { ";" } else { ":" }
+  var frame = rate.per_second - window / 2
+  separator = if rate.dropped > 0 { ";" } else { ":" }
   while labels.size < window {
-    if second != 0 or minute % 10 == 0 or frame >= speed.dropped {
+    if second != 0 or minute % 10 == 0 or frame >= rate.dropped {
       clock = [hour, minute, second].map(n => n.zero_pad(2)).join(":")
       labels.push("{clock}{separator}{frame.zero_pad(2)}")
     }
 
     frame += 1
-    if frame == speed.per_second {
+    if frame == rate.per_second {
       frame = 0
       second += 1
     }
@@ -87,8 +87,8 @@ fn blend_into(shots: [Shot], at: Int) -> (Int, Int) {
   }
 }
 
-fn list_text(speed: Speed, labels: [Text], shots: [Shot]) -> Text {
-  var text = "rate {speed.title}\n"
+fn list_text(rate: ModelRate, labels: [Text], shots: [Shot]) -> Text {
+  var text = "rate {rate.title}\n"
   for at, shot in shots {
     text += "e{at} {shot.reel.name} {labels[shot.first]} {labels[shot.first + shot.length]}"
     if at > 0 and shot.blend > 0 { text += " dissolve {shot.blend} {shot.point.name}" }
@@ -98,8 +98,8 @@ fn list_text(speed: Speed, labels: [Text], shots: [Shot]) -> Text {
   text
 }
 
-fn log_text(speed: Speed, labels: [Text], entries: [Entry]) -> Text {
-  "rate {speed.title}\n"
+fn log_text(rate: ModelRate, labels: [Text], entries: [Entry]) -> Text {
+  "rate {rate.title}\n"
     + entries.map(e => "{e.reel.name} {labels[e.first]} {labels[e.first + e.length]}\n").join("")
 }
 
@@ -162,12 +162,12 @@ fn regrouped(by_edit: Str, labels: [Text], entries: [Entry]) -> Text {
   text + (by_edit.split_text("\n\n").last() else panic("a split has a part"))
 }
 
-fn compare_with_model(speed: Speed, scene: Scene, shots: [Shot], entries: [Entry]) {
-  labels = labels_around(speed, scene)
-  list = list_text(speed, labels, shots)
+fn compare_with_model(rate: ModelRate, scene: Scene, shots: [Shot], entries: [Entry]) {
+  labels = labels_around(rate, scene)
+  list = list_text(rate, labels, shots)
   logs = [
-    log_text(speed, labels, entries.filter(entry => not entry.is_in_second_log)),
-    log_text(speed, labels, entries.filter(entry => entry.is_in_second_log)),
+    log_text(rate, labels, entries.filter(entry => not entry.is_in_second_log)),
+    log_text(rate, labels, entries.filter(entry => entry.is_in_second_log)),
   ]
 
   for at, shot in shots {
@@ -182,33 +182,33 @@ fn compare_with_model(speed: Speed, scene: Scene, shots: [Shot], entries: [Entry
   expect report_for(list, logs, :by_reel) == regrouped(expected, labels, entries)
 }
 
-test "a plain list's report matches the model" (speed: Speed, shots: Shots, entries: [Entry]) {
-  for scene in hard_scenes { compare_with_model(speed, scene, shots, entries) }
+test "a plain list's report matches the model" (rate: ModelRate, shots: Shots, entries: [Entry]) {
+  for scene in hard_scenes { compare_with_model(rate, scene, shots, entries) }
 }
 
 test "a plain list's report matches the model at any time of day" (
-  speed: Speed,
+  rate: ModelRate,
   scene: Scene,
   shots: Shots,
   entries: [Entry],
 ) {
-  compare_with_model(speed, scene, shots, entries)
+  compare_with_model(rate, scene, shots, entries)
 }
 
 test "a plain list's report matches the model at the end of each minute, at each rate" {
-  speed = each(Speed.all)
+  rate = each(ModelRate.all)
   shots = [Shot { reel: :a, first: 16, length: 8, blend: 0, point: :center }]
   entries = [Entry { reel: :a, first: 17, length: 2, is_in_second_log: false }]
   for hour in 0..24 {
     for minute in 0..60 {
-      compare_with_model(speed, Scene { hour, minute }, shots, entries)
+      compare_with_model(rate, Scene { hour, minute }, shots, entries)
     }
   }
 }
 
 test "one lost frame is found wherever it is, among entries of one frame each" {
-  speed = each(Speed.all)
-  labels = labels_around(speed, each(hard_scenes))
+  rate = each(ModelRate.all)
+  labels = labels_around(rate, each(hard_scenes))
   lost = each(9..27)
   shots = [
     Shot { reel: :a, first: 10, length: 8, blend: 0, point: :center },
@@ -221,7 +221,7 @@ test "one lost frame is found wherever it is, among entries of one frame each" {
     }
   }
 
-  expect report_for(list_text(speed, labels, shots), [log_text(speed, labels, entries)])
+  expect report_for(list_text(rate, labels, shots), [log_text(rate, labels, entries)])
     == expected_report(labels, shots, entries)
 }
 
@@ -278,8 +278,13 @@ test "a shot and both of its handles may each last almost 12 hours" {
     """
 }
 
-fn cmx_report_for(speed: Speed, list_text: Str, log: Str, grouping: Grouping = :by_edit) -> Text {
-  list = cmx.parse(list_text, notation.read_rate(speed.title))
+fn cmx_report_for(
+  rate: ModelRate,
+  list_text: Str,
+  log: Str,
+  grouping: Grouping = :by_edit,
+) -> Text {
+  list = cmx.parse(list_text, notation.read_rate(rate.title))
   write(list, conform.check(list, [camera_log.parse(log)]), grouping)
 }
 
@@ -319,18 +324,18 @@ fn are_twins(first: Take, second: Take) -> Bool {
   first.reel == second.reel and first.first == second.first
 }
 
-fn named_rate(speed: Speed) -> Int {
-  (whole, decimals) = speed.title.trim_suffix("df").cut('.')
+fn named_rate(rate: ModelRate) -> Int {
+  (whole, decimals) = rate.title.trim_suffix("df").cut('.')
   "{whole}{(decimals else "").pad_end(3, '0')}".to_int() else panic("a rate is a number")
 }
 
-fn thousandths(speed: Speed, motion: Motion?) -> Int {
+fn speed_in_thousandths(rate: ModelRate, motion: Motion?) -> Int {
   given = motion else normal_motion
-  normal = if given.is_of_named_rate { named_rate(speed) } else { 1000 * speed.per_second }
+  normal = if given.is_of_named_rate { named_rate(rate) } else { 1000 * rate.per_second }
   normal * given.quarters / 4 + given.nudge
 }
 
-fn event_text(speed: Speed, labels: [Text], number: Int, event: Event) -> Text {
+fn event_text(rate: ModelRate, labels: [Text], number: Int, event: Event) -> Text {
   var text = "", speed_lines = List<Text>(), record_in = 18
   for at, item in takes_of(event) {
     reel = item.reel?.name else "BL"
@@ -341,7 +346,7 @@ fn event_text(speed: Speed, labels: [Text], number: Int, event: Event) -> Text {
     text += "{number} {reel} {if event.is_sound { "AA" } else { "V" }} {kind} {points.join(" ")}\n"
     record_in += item.length
     if item.motion is not none {
-      written = (F64(thousandths(speed, item.motion)) / 1000.0).to_fixed(3)
+      written = (F64(speed_in_thousandths(rate, item.motion)) / 1000.0).to_fixed(3)
       speed_lines.push("M2 {reel} {written} {labels[item.first]}\n")
     }
   }
@@ -350,9 +355,9 @@ fn event_text(speed: Speed, labels: [Text], number: Int, event: Event) -> Text {
 }
 
 // Plays the take a record frame at a time, and lists the source frames that the playhead enters.
-fn frames_played(speed: Speed, item: Take, record_frames: Int) -> List<Int> {
-  step = thousandths(speed, item.motion)
-  frame_width = if "{step}".ends_with("00") { 1000 * speed.per_second } else { named_rate(speed) }
+fn frames_played(rate: ModelRate, item: Take, record_frames: Int) -> List<Int> {
+  step = speed_in_thousandths(rate, item.motion)
+  frame_width = if "{step}".ends_with("00") { 1000 * rate.per_second } else { named_rate(rate) }
   var frames = List<Int>(), playhead = 0
   for _ in 0..record_frames {
     playhead += step.abs()
@@ -369,8 +374,8 @@ fn gaps_among(labels: [Text], entries: [Entry], frames: [Int], part: Str) -> Tex
   expected_gaps(labels, entries, first, first + frames.size, part)
 }
 
-fn compare_cmx_with_model(speed: Speed, scene: Scene, events: [Event], entries: [Entry]) {
-  labels = labels_around(speed, scene)
+fn compare_cmx_with_model(rate: ModelRate, scene: Scene, events: [Event], entries: [Entry]) {
+  labels = labels_around(rate, scene)
   var list = "TITLE: MODEL\n", expected = "", failed = 0
   for number, event in events {
     size_before = expected.size
@@ -378,8 +383,8 @@ fn compare_cmx_with_model(speed: Speed, scene: Scene, events: [Event], entries: 
       if event.is_sound { continue }
       reel = item.reel else continue
       own = entries.filter(entry => entry.reel == reel)
-      shot = frames_played(speed, item, item.length)
-      longer = frames_played(speed, item, item.length + if at == 0 { event.blend } else { 0 })
+      shot = frames_played(rate, item, item.length)
+      longer = frames_played(rate, item, item.length + if at == 0 { event.blend } else { 0 })
       gaps = gaps_among(labels, own, shot, "shot")
         + gaps_among(labels, own, longer[shot.size..], "tail handle")
       if gaps.is_empty() { continue }
@@ -389,13 +394,13 @@ fn compare_cmx_with_model(speed: Speed, scene: Scene, events: [Event], entries: 
     }
 
     if expected.size > size_before { failed += 1 }
-    list += event_text(speed, labels, number, event)
+    list += event_text(rate, labels, number, event)
   }
 
-  log = log_text(speed, labels, entries)
+  log = log_text(rate, labels, entries)
   sound = events.count(event => event.is_sound)
   if sound == events.size {
-    expect cmx_report_for(speed, list, log) fails rows.Mistake { line: none, .. }
+    expect cmx_report_for(rate, list, log) fails rows.Mistake { line: none, .. }
     return
   }
 
@@ -408,30 +413,30 @@ fn compare_cmx_with_model(speed: Speed, scene: Scene, events: [Event], entries: 
 
   last = if sound == 0 { "" } else { "Not checked: {sound.with_noun("sound event")}.\n" }
   expected += "{verdict} {total}.\n{last}"
-  expect cmx_report_for(speed, list, log) == expected
-  expect cmx_report_for(speed, list, log, :by_reel) == regrouped(expected, labels, entries)
+  expect cmx_report_for(rate, list, log) == expected
+  expect cmx_report_for(rate, list, log, :by_reel) == regrouped(expected, labels, entries)
 }
 
-test "a CMX list's report matches the model" (speed: Speed, events: Events, entries: [Entry]) {
-  for scene in hard_scenes { compare_cmx_with_model(speed, scene, events, entries) }
+test "a CMX list's report matches the model" (rate: ModelRate, events: Events, entries: [Entry]) {
+  for scene in hard_scenes { compare_cmx_with_model(rate, scene, events, entries) }
 }
 
-fn record_label(speed: Speed, frame: Int) -> Text {
-  "01:00:{(frame / speed.per_second).zero_pad(2)}:{(frame % speed.per_second).zero_pad(2)}"
+fn record_label(rate: ModelRate, frame: Int) -> Text {
+  "01:00:{(frame / rate.per_second).zero_pad(2)}:{(frame % rate.per_second).zero_pad(2)}"
 }
 
 // A CMX blend starts on its cut, so each cut moves back to where its blend starts. A shot that
 // blends out after it has blended in goes on in a line with no frames.
-fn as_cmx(speed: Speed, labels: [Text], shots: [Shot]) -> Text {
+fn as_cmx(rate: ModelRate, labels: [Text], shots: [Shot]) -> Text {
   var text = "TITLE: THE SAME CUT\n", clock = 0
   for at, shot in shots {
     (before, after) = blend_into(shots, at)
     (next_before, next_after) = blend_into(shots, at + 1)
     first = shot.first - before
     past = shot.first + shot.length - next_before
-    record_in = record_label(speed, clock)
+    record_in = record_label(rate, clock)
     clock += past - first
-    record_out = record_label(speed, clock)
+    record_out = record_label(rate, clock)
     points = "{labels[first]} {labels[past]} {record_in} {record_out}"
     if before + after == 0 {
       text += "{at + 1} {shot.reel.name} V C {points}\n"
@@ -465,7 +470,7 @@ fn lacking(report: Str, labels: [Text]) -> Set<Text> {
 }
 
 test "the same cut lacks the same frames in either kind of list" (
-  speed: Speed,
+  rate: ModelRate,
   drawn: Shots,
   entries: [Entry],
 ) {
@@ -476,10 +481,10 @@ test "the same cut lacks the same frames in either kind of list" (
   }
 
   for scene in hard_scenes {
-    labels = labels_around(speed, scene)
-    log = log_text(speed, labels, entries)
-    plain = report_for(list_text(speed, labels, shots), [log])
-    expect lacking(cmx_report_for(speed, as_cmx(speed, labels, shots), log), labels)
+    labels = labels_around(rate, scene)
+    log = log_text(rate, labels, entries)
+    plain = report_for(list_text(rate, labels, shots), [log])
+    expect lacking(cmx_report_for(rate, as_cmx(rate, labels, shots), log), labels)
       == lacking(plain, labels)
   }
 }

@@ -1,35 +1,37 @@
 // Compares reports with a second model, for shots, handles and entries that last for hours and may
 // wrap around the day. It finds a label by counting off minutes, and shares no code with the
 // program.
-import ./camera_log
-import ./conform
-import ./edit_list
-import ./report
-import ./speeds { Speed }
+import ../camera_log
+import ../conform
+import ../edit_list
+import ../report
+import ./rates { ModelRate }
 
-fn dropped_in(speed: Speed, minute: Int) -> Int {
-  if minute % 10 == 0 { 0 } else { speed.dropped }
+fn dropped_in(rate: ModelRate, minute: Int) -> Int {
+  if minute % 10 == 0 { 0 } else { rate.dropped }
 }
 
-fn frames_in(speed: Speed, minute: Int) -> Int { 60 * speed.per_second - dropped_in(speed, minute) }
+fn frames_in(rate: ModelRate, minute: Int) -> Int {
+  60 * rate.per_second - dropped_in(rate, minute)
+}
 
-fn frames_in_hour(speed: Speed) -> Int {
+fn frames_in_hour(rate: ModelRate) -> Int {
   var frames = 0
-  for minute in 0..60 { frames += frames_in(speed, minute) }
+  for minute in 0..60 { frames += frames_in(rate, minute) }
   frames
 }
 
 // The frame is counted from a midnight, and isn't negative.
-fn label_at(speed: Speed, frame: Int) -> Text {
+fn label_at(rate: ModelRate, frame: Int) -> Text {
   var minute = 0, left = frame
-  while left >= frames_in(speed, minute) {
-    left -= frames_in(speed, minute)
+  while left >= frames_in(rate, minute) {
+    left -= frames_in(rate, minute)
     minute += 1
   }
 
-  left += dropped_in(speed, minute)
-  clock = [minute / 60 % 24, minute % 60, left / speed.per_second].map(n => n.zero_pad(2)).join(":")
-  "{clock}{if speed.dropped > 0 { ";" } else { ":" }}{(left % speed.per_second).zero_pad(2)}"
+  left += dropped_in(rate, minute)
+  clock = [minute / 60 % 24, minute % 60, left / rate.per_second].map(n => n.zero_pad(2)).join(":")
+  "{clock}{if rate.dropped > 0 { ";" } else { ":" }}{(left % rate.per_second).zero_pad(2)}"
 }
 
 // Times are whole hours, give or take a frame, so that ranges often meet or just miss each other.
@@ -50,12 +52,12 @@ fn frames_of(period: Period, hour: Int, offset: Int) -> Frames {
   Frames { first: start + period.start_nudge, past: start + period.hours * hour + period.end_nudge }
 }
 
-fn range_text(speed: Speed, frames: Frames) -> Text {
-  "{label_at(speed, frames.first)} {label_at(speed, frames.past)}"
+fn range_text(rate: ModelRate, frames: Frames) -> Text {
+  "{label_at(rate, frames.first)} {label_at(rate, frames.past)}"
 }
 
 // Whether a frame was recorded can only change where an entry starts or ends.
-fn gap_lines(speed: Speed, recorded: [Frames], wanted: Frames, part: Str) -> Text {
+fn gap_lines(rate: ModelRate, recorded: [Frames], wanted: Frames, part: Str) -> Text {
   ends = recorded.flat_map(entry => [entry.first, entry.past])
   stops = ends.filter(end => wanted.first < end < wanted.past).sorted()
   var text = "", gap_start: Int? = none
@@ -64,7 +66,7 @@ fn gap_lines(speed: Speed, recorded: [Frames], wanted: Frames, part: Str) -> Tex
       gap_start = gap_start else stop
     } else if gap_start.take() is some(first) {
       count = (stop - first).with_noun("frame")
-      text += "  {range_text(speed, Frames { first, past: stop })}  {count} of the {part}\n"
+      text += "  {range_text(rate, Frames { first, past: stop })}  {count} of the {part}\n"
     }
   }
 
@@ -72,7 +74,7 @@ fn gap_lines(speed: Speed, recorded: [Frames], wanted: Frames, part: Str) -> Tex
 }
 
 data Case {
-  speed: Speed,
+  rate: ModelRate,
   offset: Offset,
   shot: Period,
   head_hours: HandleHours,
@@ -82,22 +84,22 @@ data Case {
 
 // The shot under test is on reel A, between two on reel B that have all that they need.
 test "a report on hours of footage matches the model" (case: Case) {
-  speed = case.speed
-  hour = frames_in_hour(speed)
+  rate = case.rate
+  hour = frames_in_hour(rate)
   shot = frames_of(case.shot, hour, case.offset)
   head = case.head_hours * hour + 1
   tail = case.tail_hours * hour + 1
   neighbor = "B 00:00:00:00 11:00:00:00"
   list = """
-    rate {speed.title}
+    rate {rate.title}
     1 {neighbor}
-    2 A {range_text(speed, shot)} dissolve {head} end
+    2 A {range_text(rate, shot)} dissolve {head} end
     3 {neighbor} wipe {tail} start
     """
-  var log = "rate {speed.title}\n{neighbor}\n", recorded = List<Frames>()
+  var log = "rate {rate.title}\n{neighbor}\n", recorded = List<Frames>()
   for period in case.entries {
     entry = frames_of(period, hour, case.offset)
-    log += "A {range_text(speed, entry)}\n"
+    log += "A {range_text(rate, entry)}\n"
     for day in -2..=2 {
       shift = day * 24 * hour
       recorded.push(Frames { first: entry.first + shift, past: entry.past + shift })
@@ -105,13 +107,13 @@ test "a report on hours of footage matches the model" (case: Case) {
   }
 
   gaps = gap_lines(
-    speed,
+    rate,
     recorded,
     Frames { first: shot.first - head, past: shot.first },
     "head handle",
   )
-    + gap_lines(speed, recorded, shot, "shot")
-    + gap_lines(speed, recorded, Frames { first: shot.past, past: shot.past + tail }, "tail handle")
+    + gap_lines(rate, recorded, shot, "shot")
+    + gap_lines(rate, recorded, Frames { first: shot.past, past: shot.past + tail }, "tail handle")
   note = if case.entries.is_empty() { ", which is in no log," } else { "" }
   expected = if gaps.is_empty() {
     "OK: no footage is missing from 3 edits.\n"
@@ -151,21 +153,21 @@ type Shots = List<Period> where 1 <= it.size <= 8
 type Entries = List<Period> where it.size <= 2
 
 test "a report by reel on hours of footage matches the model" (
-  speed: Speed,
+  rate: ModelRate,
   offset: Offset,
   shots: Shots,
   entries: Entries,
 ) {
-  hour = frames_in_hour(speed)
+  hour = frames_in_hour(rate)
   wanted = shots.map(period => frames_of(period, hour, offset))
   recorded = entries.map(period => frames_of(period, hour, offset))
-  rate = "rate {speed.title}\n"
-  list = rate + wanted.map(shot => "1 A {range_text(speed, shot)}\n").join("")
-  log = rate + recorded.map(entry => "A {range_text(speed, entry)}\n").join("")
+  rate_line = "rate {rate.title}\n"
+  list = rate_line + wanted.map(shot => "1 A {range_text(rate, shot)}\n").join("")
+  log = rate_line + recorded.map(entry => "A {range_text(rate, entry)}\n").join("")
 
   gaps = gaps_on_clock(wanted, recorded, 24 * hour)
   lines =
-    gaps.map(gap => "  {range_text(speed, gap)}  {(gap.past - gap.first).with_noun("frame")}\n")
+    gaps.map(gap => "  {range_text(rate, gap)}  {(gap.past - gap.first).with_noun("frame")}\n")
   total = gaps.sum(gap => gap.past - gap.first).with_noun("frame")
   note = if entries.is_empty() { ", which is in no log," } else { "" }
   failed = wanted.count(shot => not gaps_on_clock([shot], recorded, 24 * hour).is_empty())
