@@ -7,73 +7,21 @@ import ./edit_list
 import ./notation
 import ./rows
 import ./models/rates { ModelRate }
+import ./models/window { Entry, Length, Reel, Scene, hard_scenes, labels_around, log_text }
+import ./models/wording { expected_gaps, expected_heading, expected_verdict, lacking, regrouped }
 
 fn report_for(list_text: Str, log_texts: [Text], grouping: Grouping = :by_edit) -> Text {
   list = edit_list.parse(list_text).timeline()
   write(list, conform.check(list, log_texts.map(log => camera_log.parse(log))), grouping)
 }
 
-type Hour = Int where 0 <= it <= 23
-type Sixtieth = Int where 0 <= it <= 59
-
-// Each case takes place around the end of one second.
-data Scene { hour: Hour, minute: Sixtieth, second: Sixtieth = 59 }
-
-// Where labels carry or are skipped, at the end of a minute.
-const hard_scenes = [
-  Scene { hour: 0, minute: 0 },
-  Scene { hour: 7, minute: 19 },  // into a tenth minute
-  Scene { hour: 9, minute: 59 },
-  Scene { hour: 23, minute: 59 },
-]
-
-const window = 40
-
-// Consecutive labels, of which half come before the end of the scene's second.
-fn labels_around(rate: ModelRate, scene: Scene) -> List<Text> {
-  var labels = List<Text>(), hour = scene.hour, minute = scene.minute, second = scene.second
-  var frame = rate.per_second - window / 2
-  separator = if rate.dropped > 0 { ";" } else { ":" }
-  while labels.size < window {
-    if second != 0 or minute % 10 == 0 or frame >= rate.dropped {
-      clock = [hour, minute, second].map(n => n.zero_pad(2)).join(":")
-      labels.push("{clock}{separator}{frame.zero_pad(2)}")
-    }
-
-    frame += 1
-    if frame == rate.per_second {
-      frame = 0
-      second += 1
-    }
-
-    if second == 60 {
-      second = 0
-      minute += 1
-    }
-
-    if minute == 60 {
-      minute = 0
-      hour += 1
-    }
-
-    if hour == 24 { hour = 0 }
-  }
-
-  labels
-}
-
-type Reel = a | b
 type Point = center | start | end
 
-// These ranges keep every shot, handle and entry inside the window.
+// These ranges keep every shot and handle inside the window.
 type ShotStart = Int where 8 <= it <= 22
-type EntryStart = Int where 0 <= it <= 26
-type Length = Int where 1 <= it <= 12
 type BlendLength = Int where 0 <= it <= 5
 
 data Shot { reel: Reel, first: ShotStart, length: Length, blend: BlendLength, point: Point }
-data Entry { reel: Reel, first: EntryStart, length: Length, is_in_second_log: Bool }
-
 type Shots = List<Shot> where 1 <= it.size <= 4
 
 // How many frames of the blend into this shot come before the cut, and after it.
@@ -98,26 +46,6 @@ fn list_text(rate: ModelRate, labels: [Text], shots: [Shot]) -> Text {
   text
 }
 
-fn log_text(rate: ModelRate, labels: [Text], entries: [Entry]) -> Text {
-  "rate {rate.title}\n"
-    + entries.map(e => "{e.reel.name} {labels[e.first]} {labels[e.first + e.length]}\n").join("")
-}
-
-fn expected_gaps(labels: [Text], entries: [Entry], first: Int, past: Int, part: Str) -> Text {
-  var text = "", run = 0
-  for at in first..=past {
-    if at < past and not entries.any(e => e.first <= at < e.first + e.length) {
-      run += 1
-    } else if run > 0 {
-      unit = if run == 1 { "frame" } else { "frames" }
-      text += "  {labels[at - run]} {labels[at]}  {run} {unit} of the {part}\n"
-      run = 0
-    }
-  }
-
-  text
-}
-
 fn expected_report(labels: [Text], shots: [Shot], entries: [Entry]) -> Text {
   var text = "", failed = 0
   for at, shot in shots {
@@ -129,37 +57,10 @@ fn expected_report(labels: [Text], shots: [Shot], entries: [Entry]) -> Text {
       + expected_gaps(labels, own, past, past + blend_into(shots, at + 1).1, "tail handle")
     if gaps.is_empty() { continue }
     failed += 1
-    note = if own.is_empty() { ", which is in no log," } else { "" }
-    text += "Edit e{at} (line {at + 2}) on reel {shot.reel.name}{note} lacks:\n{gaps}\n"
+    text += "{expected_heading("e{at}", at + 2, shot.reel, entries)}{gaps}\n"
   }
 
-  total = if shots.size == 1 { "1 edit" } else { "{shots.size} edits" }
-  if failed == 0 { return "OK: no footage is missing from {total}.\n" }
-  "{text}FAILED: footage is missing from {failed} of {total}.\n"
-}
-
-// Sorts and joins the ranges of a report by edit, a label at a time, and keeps its last lines.
-fn regrouped(by_edit: Str, labels: [Text], entries: [Entry]) -> Text {
-  lacked = lacking(by_edit, labels)
-  var text = ""
-  for reel in Reel.all {
-    var lines = List<Text>(), run = 0, total = 0
-    for at, label in labels {
-      if lacked.has("{reel.name} {label}") {
-        run += 1
-        total += 1
-      } else if run > 0 {
-        lines.push("  {labels[at - run]} {label}  {run.with_noun("frame")}\n")
-        run = 0
-      }
-    }
-
-    if total == 0 { continue }
-    note = if entries.any(entry => entry.reel == reel) { "" } else { ", which is in no log," }
-    text += "Reel {reel.name}{note} lacks {total.with_noun("frame")}:\n{lines.sorted().join("")}\n"
-  }
-
-  text + (by_edit.split_text("\n\n").last() else panic("a split has a part"))
+  text + expected_verdict(failed, shots.size)
 }
 
 fn compare_with_model(rate: ModelRate, scene: Scene, shots: [Shot], entries: [Entry]) {
@@ -388,9 +289,8 @@ fn compare_cmx_with_model(rate: ModelRate, scene: Scene, events: [Event], entrie
       gaps = gaps_among(labels, own, shot, "shot")
         + gaps_among(labels, own, longer[shot.size..], "tail handle")
       if gaps.is_empty() { continue }
-      note = if own.is_empty() { ", which is in no log," } else { "" }
       line = list.count("\n") + 1 + at
-      expected += "Edit {number} (line {line}) on reel {reel.name}{note} lacks:\n{gaps}\n"
+      expected += "{expected_heading("{number}", line, reel, entries)}{gaps}\n"
     }
 
     if expected.size > size_before { failed += 1 }
@@ -404,15 +304,11 @@ fn compare_cmx_with_model(rate: ModelRate, scene: Scene, events: [Event], entrie
     return
   }
 
-  total = (events.size - sound).with_noun("edit")
-  verdict = if failed == 0 {
-    "OK: no footage is missing from"
-  } else {
-    "FAILED: footage is missing from {failed} of"
+  expected += expected_verdict(failed, events.size - sound)
+  if sound > 0 {
+    expected += "Not checked: {sound.with_noun("sound event")}.\n"
   }
 
-  last = if sound == 0 { "" } else { "Not checked: {sound.with_noun("sound event")}.\n" }
-  expected += "{verdict} {total}.\n{last}"
   expect cmx_report_for(rate, list, log) == expected
   expect cmx_report_for(rate, list, log, :by_reel) == regrouped(expected, labels, entries)
 }
@@ -451,22 +347,6 @@ fn as_cmx(rate: ModelRate, labels: [Text], shots: [Shot]) -> Text {
   }
 
   text
-}
-
-// Each frame that a report lists, with its reel.
-fn lacking(report: Str, labels: [Text]) -> Set<Text> {
-  var frames = Set<Text>(), reel = ""
-  for line in report.lines() {
-    words = line.words().list()
-    if line.starts_with("Edit") { reel = words[6].trim_suffix(",") }
-    if not line.starts_with(" ") { continue }
-    [first, past] = words[..2].filter_map(word => labels.find_where(label => label == word))
-      else panic("a gap is outside the window")
-
-    for label in labels[first..past] { frames.add("{reel} {label}") }
-  }
-
-  frames
 }
 
 test "the same cut lacks the same frames in either kind of list" (
