@@ -2,9 +2,9 @@
 import ./footage { Recording }
 import ./notation { Problem, names_range }
 import ./rows {
-  Row, follows_layout, has_stray_break, is_blank, is_row, lines_of, opens_with, row_indexes,
-  states_rate, words_of,
+  Row, follows_layout, is_blank, is_row, opens_with, row_indexes, states_rate, words_of,
 }
+import ./text_file { has_stray_break, lines_of }
 import ./timecode { Rate }
 
 pub data CameraLog { rate: Rate, recordings: List<Recording> }

@@ -1,5 +1,5 @@
-import ./rows { Mistake }
 import ./spans { Span }
+import ./text_file { Mistake }
 
 fn refusal(text: Str) -> Text {
   _ = parse(text) catch mistake { return "{mistake.line else 0}: {mistake.message}" }

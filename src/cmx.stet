@@ -3,8 +3,8 @@ import ./cmx_line { EventLine, Line }
 import ./cmx_speeds { are_speeds_of, find_speeds, follows_speed_rules }
 import ./edit_list { Edit }
 import ./motion { Speed, reaches }
-import ./rows { Mistake, has_stray_break, lines_of }
 import ./spans { Span, holds }
+import ./text_file { Mistake, has_stray_break, lines_of }
 import ./timecode { FrameOfDay, Rate, longest_day }
 import ./timeline { Clip, Timeline }
 
@@ -41,7 +41,7 @@ fn read_lines(text: Str, rate: Rate) -> List<Line> {
       and every line: Line { not is_read_as(content, number - 1, rate, line) }
   }
 
-  unified = rows.unify_breaks(text)
+  unified = text_file.unify_breaks(text)
   var lines = List<Line>()
   for index, content in unified.lines() {
     invariant lines.size == index
@@ -50,7 +50,7 @@ fn read_lines(text: Str, rate: Rate) -> List<Line> {
     }
 
     line = index + 1
-    rows.refuse_stray_break(content, line)
+    text_file.refuse_stray_break(content, line)
     lines.push(cmx_line.parse(content, line, rate) catch problem {
       fail Mistake { line, message: problem.message }
     })

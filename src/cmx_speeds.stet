@@ -3,7 +3,7 @@ part proofs/cmx_speeds
 
 import ./cmx_line { Line }
 import ./motion { Speed }
-import ./rows { Mistake }
+import ./text_file { Mistake }
 
 // There's an event line at `index`, and every one from there up to `end` shares its number.
 spec fn is_in_latest_run(lines: [Line], index: Int, end: Int) -> Bool {

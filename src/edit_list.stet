@@ -1,10 +1,10 @@
 // Reads a plain edit decision list, whose rows are `EDIT REEL IN OUT [TRANSITION]`.
 import ./notation { Problem, is_range, names_range }
 import ./rows {
-  Mistake, Row, follows_layout, has_stray_break, is_blank, is_row, lines_of, opens_with,
-  row_indexes, states_rate, words_of,
+  Row, follows_layout, is_blank, is_row, opens_with, row_indexes, states_rate, words_of,
 }
 import ./spans { Span, holds }
+import ./text_file { Mistake, has_stray_break, lines_of }
 import ./timecode { Rate }
 import ./timeline { Clip, Timeline }
 import ./transition { Transition, names_transition }

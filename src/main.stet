@@ -12,7 +12,7 @@ import ./conform { Verdict, has_all_footage }
 import ./edit_list { EditList, lists }
 import ./notation
 import ./report
-import ./rows { Mistake }
+import ./text_file { Mistake }
 import ./timecode { Rate }
 import ./timeline { Timeline }
 
@@ -42,7 +42,7 @@ type BadInput { message: Text }
 
 fn read_file<T: Owned>(file: cli.File, parse: fn(Str) -> T fails Mistake) -> T {
   bytes = io.read(file.path()) catch e { fail BadInput { message: "{e.unquoted()}" } }
-  parse(rows.decode(bytes)) catch mistake {
+  parse(text_file.decode(bytes)) catch mistake {
     place = if mistake.line is some(line) { ":{line}" } else { "" }
     fail BadInput { message: "{file.text()}{place}: {mistake.message}" }
   }

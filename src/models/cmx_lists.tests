@@ -1,7 +1,7 @@
 // Compares the reports on CMX lists with a slow model, which plays each line a frame at a time. It
 // shares no code with the program.
 import ../report { cmx_report_for }
-import ../rows
+import ../text_file { Mistake }
 import ./rates { ModelRate }
 import ./window { Entry, Reel, Scene, hard_scenes, labels_around, log_text }
 import ./wording { expected_gaps, expected_heading, expected_verdict, regrouped }
@@ -117,7 +117,7 @@ fn compare_cmx_with_model(rate: ModelRate, scene: Scene, events: [Event], entrie
   log = log_text(rate, labels, entries)
   sound = events.count(event => event.is_sound)
   if sound == events.size {
-    expect cmx_report_for(rate.title, list, log) fails rows.Mistake { line: none, .. }
+    expect cmx_report_for(rate.title, list, log) fails Mistake { line: none, .. }
     return
   }
 

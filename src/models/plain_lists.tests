@@ -1,7 +1,7 @@
 // Compares the reports on plain lists with a slow model, which looks at each label in turn. It
 // shares no code with the program.
 import ../report { report_for }
-import ../rows
+import ../text_file { Mistake }
 import ./rates { ModelRate }
 import ./window { Entry, Length, Reel, Scene, hard_scenes, labels_around, log_text }
 import ./wording { expected_gaps, expected_heading, expected_verdict, regrouped }
@@ -64,7 +64,7 @@ fn compare_with_model(rate: ModelRate, scene: Scene, shots: [Shot], entries: [En
 
   for at, shot in shots {
     if blend_into(shots, at).1 + blend_into(shots, at + 1).0 > shot.length {
-      expect report_for(list, logs) fails rows.Mistake { .. }
+      expect report_for(list, logs) fails Mistake { .. }
       return
     }
   }
