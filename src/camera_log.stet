@@ -44,6 +44,8 @@ fn read_recording(row: Row) -> Recording {
   Recording { reel, span: notation.read_range(row.rate, in_point, out_point) }
 }
 
+const no_rate_message = "expected the rate first, as in 'rate 29.97df'"
+
 pub fn parse(text: Str) -> CameraLog {
   claim if succeeds { result.is_written_in(text) }
   claim every log: CameraLog {
@@ -61,6 +63,6 @@ pub fn parse(text: Str) -> CameraLog {
     }
   }
 
-  contents = rows.read_all(text, row => read_recording(row))
+  contents = rows.read_all(text, no_rate_message, row => read_recording(row))
   CameraLog { rate: contents.rate, recordings: contents.items }
 }

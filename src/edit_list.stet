@@ -109,6 +109,10 @@ fn EditList.new(rate: Rate, take edits: List<Edit>) -> EditList {
   EditList { rate, edits }
 }
 
+// A CMX list that has lost its title is taken for a plain one, so this gives both cures.
+const no_rate_message =
+  "expected the rate first, as in 'rate 29.97df', but a CMX list has to start with TITLE:"
+
 fn read_edits(text: Str) -> rows.Contents<Edit> {
   claim if succeeds { lists(text, result.rate, result.items) }
 
@@ -123,11 +127,7 @@ fn read_edits(text: Str) -> rows.Contents<Edit> {
     }
   }
 
-  rows.read_all(
-    text,
-    row => read_edit(row),
-    opening_hint: ", but a CMX list has to start with TITLE:",
-  )
+  rows.read_all(text, no_rate_message, row => read_edit(row))
 }
 
 pub fn parse(text: Str) -> EditList {

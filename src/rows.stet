@@ -83,11 +83,11 @@ fn read_rate_line(words: [Str], earlier: Rate?) -> Rate {
 }
 
 // Passes each row to `read_row`, and keeps what it returns. Stops at the first mistake.
-// `opening_hint` is added to the refusal of a file that doesn't open with its rate.
+// A file that has a row before its rate is refused with `no_rate_message`.
 pub fn read_all<T: Owned + Equal>(
   text: Str,
+  no_rate_message: Str,
   read_row: fn(Row) -> T fails Problem,
-  opening_hint: Str = "",
 ) -> Contents<T> {
   spec lines = lines_of(text)
   claim if succeeds { follows_layout(lines, result.rate) }
@@ -159,10 +159,7 @@ pub fn read_all<T: Owned + Equal>(
       if words[0] == "rate" {
         rate = read_rate_line(words, rate)
       } else {
-        known = rate else fail Problem {
-          message: "expected the rate first, as in 'rate 29.97df'{opening_hint}",
-        }
-
+        known = rate else fail Problem { message: no_rate_message }
         items.push(read_row(Row { line, rate: known, words }))
       }
     } catch problem {

@@ -3,7 +3,7 @@ import unicode
 
 // Each row as its line's number and its words.
 fn rows_of(text: Str) -> List<Text> {
-  read_all(text, row => "{row.line} {row.words.join(" ")}").items
+  read_all(text, "no rate", row => "{row.line} {row.words.join(" ")}").items
 }
 
 fn expected_rows(text: Str) -> List<Text> {
@@ -38,7 +38,7 @@ test "rows and their line numbers match the model, for every short mix of ending
 }
 
 fn blamed_line(text: Str) -> Int? {
-  _ = read_all(text, row => {
+  _ = read_all(text, "no rate", row => {
     if row.words[0] == "bad" { fail Problem { message: "bad" } }
     row.line
   }) catch mistake {
