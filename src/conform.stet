@@ -1,6 +1,7 @@
 // Decides what each clip lacks.
 import ./camera_log { CameraLog }
-import ./footage { Footage, Recording, covers_daily, is_same_time, mentions, was_recorded }
+import ./clock_spans { covers_daily, is_same_time }
+import ./footage { Footage, Recording, mentions, was_recorded }
 import ./spans { Span, are_apart, covers, holds }
 import ./timecode { Rate }
 import ./timeline { Clip, Timeline, fits_in_a_day }
@@ -45,9 +46,9 @@ pub proof fn lacking_daily_is_lacking_once(verdict: Verdict, rate: Rate, frame: 
   claim verdict.lacks_daily(rate, frame)
     == any other: Int { verdict.lacks(other) and is_same_time(rate, other, frame) }
 
-  footage.covering_daily_is_covering_once(rate, verdict.head_handle, frame)
-  footage.covering_daily_is_covering_once(rate, verdict.shot, frame)
-  footage.covering_daily_is_covering_once(rate, verdict.tail_handle, frame)
+  clock_spans.covering_daily_is_covering_once(rate, verdict.head_handle, frame)
+  clock_spans.covering_daily_is_covering_once(rate, verdict.shot, frame)
+  clock_spans.covering_daily_is_covering_once(rate, verdict.tail_handle, frame)
 }
 
 // Each gap is filed under the part that it lies in. A part's gaps are in order, and never touch.

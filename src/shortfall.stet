@@ -1,7 +1,7 @@
 // Gathers what the clips lack, reel by reel.
 import ./camera_log { CameraLog }
+import ./clock_spans { are_apart_on_clock, covers_daily, is_same_time, join_on_clock }
 import ./conform { Verdict, are_verdicts_on, is_logged }
-import ./footage { are_apart_on_clock, covers_daily, is_same_time, join_on_clock }
 import ./spans { Span, are_apart }
 import ./timecode { Rate }
 import ./timeline { Timeline }
