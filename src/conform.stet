@@ -1,4 +1,6 @@
 // Decides what each clip lacks.
+part proofs/conform
+
 import ./camera_log { CameraLog }
 import ./clock_spans { covers_daily, is_same_time }
 import ./footage { Footage, Recording, mentions, was_recorded }
@@ -42,15 +44,6 @@ pub spec fn Verdict.lacks(self, frame: Int) -> Bool {
   covers(@head_handle, frame) or covers(@shot, frame) or covers(@tail_handle, frame)
 }
 
-pub proof fn lacking_daily_is_lacking_once(verdict: Verdict, rate: Rate, frame: Int) {
-  claim verdict.lacks_daily(rate, frame)
-    == any other: Int { verdict.lacks(other) and is_same_time(rate, other, frame) }
-
-  clock_spans.covering_daily_is_covering_once(rate, verdict.head_handle, frame)
-  clock_spans.covering_daily_is_covering_once(rate, verdict.shot, frame)
-  clock_spans.covering_daily_is_covering_once(rate, verdict.tail_handle, frame)
-}
-
 // Each gap is filed under the part that it lies in. A part's gaps are in order, and never touch.
 spec fn Verdict.is_filed_under(self, clip: Clip) -> Bool {
   (every frame: Int {
@@ -73,18 +66,6 @@ pub data WrongRate { log: Int, reel: Text }
 pub spec fn is_logged(logs: [CameraLog], rate: Rate, reel: Str, frame: Int) -> Bool {
   any log in logs {
     log.rate == rate and was_recorded(rate, log.recordings, reel, frame)
-  }
-}
-
-pub proof fn logs_repeat_daily(logs: [CameraLog], rate: Rate, reel: Str, frame: Int) {
-  claim is_logged(logs, rate, reel, frame)
-    == is_logged(logs, rate, reel, frame.floor_mod(rate.per_day()))
-
-  prove every log in logs {
-    was_recorded(rate, log.recordings, reel, frame)
-      == was_recorded(rate, log.recordings, reel, frame.floor_mod(rate.per_day()))
-  } by {
-    footage.only_time_of_day_matters(rate, log.recordings, reel, frame)
   }
 }
 

@@ -1,4 +1,6 @@
 // What was recorded on each reel, on a clock that wraps at midnight.
+part proofs/footage
+
 import ./clock_spans { is_daily_in, on_first_day }
 import ./spans { Coverage, Span, are_apart, covers }
 import ./timecode { Rate, longest_day }
@@ -79,11 +81,6 @@ pub fn Footage.of(rate: Rate, recordings: [Recording]) -> Footage {
   }
 
   Footage { rate, reels }
-}
-
-pub proof fn only_time_of_day_matters(rate: Rate, recordings: [Recording], reel: Str, frame: Int) {
-  claim was_recorded(rate, recordings, reel, frame)
-    == was_recorded(rate, recordings, reel, frame.floor_mod(rate.per_day()))
 }
 
 pub fn Footage.has_reel(self, reel: Str) -> Bool { @reels.has(reel) }

@@ -1,4 +1,6 @@
 // How rates, timecodes and ranges are written, in every format and in the report.
+part proofs/notation
+
 import ./spans { Span }
 import ./timecode { FrameOfDay, Hours, Label, Rate, Sixtieths }
 
@@ -50,11 +52,6 @@ pub spec fn names_range(in_point: [u8], out_point: [u8], rate: Rate, span: Span)
   is_range(rate, span)
     and names_frame(in_point, rate, span.start)
     and names_frame(out_point, rate, span.end)
-}
-
-proof fn padding_gives_two_digits(number: Int) {
-  require 0 <= number < 100
-  claim zero_padded(number, 2).size == 2 and has_two_digits(zero_padded(number, 2), 0, number)
 }
 
 // A frame as the report gives it.
@@ -167,13 +164,6 @@ fn span_between(rate: Rate, start: Label, end: Label) -> Span? {
   past = rate.frame_of(end)
   span = Span { start: first, end: if first < past { past } else { past + rate.per_day() } }
   if 2 * span.size() < rate.per_day() { span } else { none }
-}
-
-// A recording of up to 12 hours, at any time of day, is refused if its two points are swapped. It
-// would otherwise stand for the rest of the day, which wasn't recorded.
-pub proof fn a_swapped_range_is_refused(rate: Rate, recorded: Span) {
-  require 2 * recorded.size() <= rate.per_day()
-  claim span_between(rate, rate.label_of(recorded.end), rate.label_of(recorded.start)) is none
 }
 
 // Reads an in point, and an out point that names the frame after the last.
