@@ -25,7 +25,7 @@ pub spec fn CameraLog.is_written_in(self, text: [u8]) -> Bool {
     }
 }
 
-spec fn is_sound(line: [u8], rate: Rate) -> Bool {
+spec fn is_well_written(line: [u8], rate: Rate) -> Bool {
   if has_stray_break(line) { return false }
   if is_row(line) {
     any recording: Recording { names_recording(words_of(line), rate, recording) }
@@ -58,7 +58,7 @@ pub fn parse(text: Str) -> CameraLog {
       if opens_with(lines_of(text), rate) {
         mistake.line is some(line)
           and lines_of(text).get(line - 1) is some(content)
-          and not is_sound(content, rate)
+          and not is_well_written(content, rate)
       }
     }
   }

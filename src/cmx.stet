@@ -1,5 +1,5 @@
 // Reads a CMX 3600 list, and works out the source frames that its picture plays.
-import ./cmx_line { EventLine, Line }
+import ./cmx_line { EventLine, Line, needs_footage_by_rule, record_frames_by_rule }
 import ./cmx_speeds { are_speeds_of, find_speeds, follows_speed_rules }
 import ./edit_list { Edit }
 import ./motion { Speed, reaches }
@@ -59,12 +59,16 @@ fn read_lines(text: Str, rate: Rate) -> List<Line> {
   lines
 }
 
-spec fn record_length(event: EventLine, rate: Rate) -> Int {
-  (event.record_out - event.record_in).floor_mod(rate.per_day())
+// The rule for `tail_frames`, which is kept apart so that one slip can't change both.
+spec fn tail_frames_by_rule(events: [EventLine], at: Int) -> Int {
+  if 0 <= at + 1 < events.size { events[at + 1].blend_frames } else { 0 }
 }
 
-spec fn blend_after(events: [EventLine], at: Int) -> Int {
-  if 0 <= at + 1 < events.size { events[at + 1].blend_frames } else { 0 }
+// How many frames the line at this position plays on for, under a blend into the next.
+fn tail_frames(events: [EventLine], at: Size) -> FrameOfDay {
+  claim result == tail_frames_by_rule(events, at)
+
+  if events.get(at + 1) is some(next) { next.blend_frames } else { 0 }
 }
 
 // A blend follows a C with its number and track that ends where it starts, and only such a C is
@@ -78,7 +82,7 @@ spec fn follows_blend_rules(events: [EventLine], at: Int) -> Bool {
       and first.track == event.track
       and first.record_out == event.record_in
   } else {
-    event.record_in != event.record_out or blend_after(events, at) > 0
+    event.record_in != event.record_out or tail_frames_by_rule(events, at) > 0
   }
 }
 
@@ -87,11 +91,6 @@ fn can_blend(first: EventLine, second: EventLine) -> Bool {
     and first.bare_number() == second.bare_number()
     and first.track == second.track
     and first.record_out == second.record_in
-}
-
-// How many frames the line at this position plays on for, under a blend into the next.
-fn tail_frames(events: [EventLine], at: Size) -> FrameOfDay {
-  if events.get(at + 1) is some(next) { next.blend_frames } else { 0 }
 }
 
 fn check_blends(events: [EventLine]) {
@@ -115,13 +114,9 @@ fn check_blends(events: [EventLine]) {
   }
 }
 
-spec fn needs_footage(event: EventLine) -> Bool {
-  event.track.is_picture and event.reel != "BL" and event.reel != "BLACK"
-}
-
 // With a speed, the source lasts under 12 hours. Without one, it's as long as the record.
 spec fn has_valid_source(event: EventLine, tail: Int, given: Speed?, rate: Rate) -> Bool {
-  length = record_length(event, rate)
+  length = record_frames_by_rule(event, rate)
   match given {
     some(speed) => not reaches(rate, speed, length + tail, rate.per_day() / 2 - 1)
     none => (event.source_out - event.source_in).floor_mod(rate.per_day()) == length
@@ -137,7 +132,7 @@ spec fn uses(event: EventLine, given: Speed?, rate: Rate, record_frames: Int, fr
 
 // The shot is what the record uses, and the tail handle is what playing on under a blend adds.
 spec fn has_parts_of(event: EventLine, tail: Int, given: Speed?, rate: Rate, clip: Clip) -> Bool {
-  length = record_length(event, rate)
+  length = record_frames_by_rule(event, rate)
   clip.head_handle is none and every frame: Int {
     is_in_shot = uses(event, given, rate, length, frame)
     holds(clip.shot, frame) == is_in_shot
@@ -149,7 +144,7 @@ spec fn has_parts_of(event: EventLine, tail: Int, given: Speed?, rate: Rate, cli
 // The source frame that's on screen once the line has played for this many record frames.
 spec fn on_screen(event: EventLine, given: Speed?, rate: Rate, elapsed: Int) -> Int {
   speed = given else return event.source_in + elapsed
-  step = elapsed * speed.abs() / motion.divisor(rate, speed)
+  step = elapsed * speed.abs() / motion.normal_speed_by_rule(rate, speed)
   if speed < 0 { event.source_in - step } else { event.source_in + step }
 }
 
@@ -163,7 +158,7 @@ pub proof fn every_frame_on_screen_is_needed(
   elapsed: Int,
 ) {
   require has_parts_of(event, tail, given, rate, clip)
-  require 0 <= elapsed < record_length(event, rate) + tail
+  require 0 <= elapsed < record_frames_by_rule(event, rate) + tail
   claim clip.needs(on_screen(event, given, rate, elapsed))
 }
 
@@ -193,7 +188,7 @@ pub proof fn a_plain_row_needs_the_same(
   require has_parts_of(event, tail, none, rate, clip)
   require at < edits.size and edit_list.is_clip_of(edits, at, plain)
   require edits[at].shot.start == event.source_in
-    and edits[at].shot.size() == record_length(event, rate)
+    and edits[at].shot.size() == record_frames_by_rule(event, rate)
   require edits[at].opening.before_cut == 0
     and tail == (edits.get(at + 1)?.opening.after_cut else 0)
   claim every frame: Int { clip.needs(frame) == plain.needs(frame) }
@@ -206,7 +201,7 @@ spec fn is_clip_of(events: [EventLine], at: Int, given: Speed?, rate: Rate, clip
     and clip.edit_line
       == (if event.blend_frames > 0 and at > 0 { events[at - 1].line } else { event.line })
     and clip.reel == event.reel
-    and has_parts_of(event, blend_after(events, at), given, rate, clip)
+    and has_parts_of(event, tail_frames_by_rule(events, at), given, rate, clip)
 }
 
 // How many source frames a line uses for its shot, and how many with its tail handle.
@@ -245,8 +240,8 @@ fn played(event: EventLine, is_reverse: Bool, from: Size, to: Size) -> Span? {
 
 fn clip_of(events: [EventLine], at: Size, given: Speed?, rate: Rate) -> Clip {
   proved require at < events.size and follows_blend_rules(events, at)
-  proved require blend_after(events, at) <= rate.per_day()
-  claim succeeds == has_valid_source(events[at], blend_after(events, at), given, rate)
+  proved require tail_frames_by_rule(events, at) <= rate.per_day()
+  claim succeeds == has_valid_source(events[at], tail_frames_by_rule(events, at), given, rate)
   claim if succeeds {
     is_clip_of(events, at, given, rate, result) and result.fits(rate)
   }
@@ -268,16 +263,16 @@ fn clip_of(events: [EventLine], at: Size, given: Speed?, rate: Rate) -> Clip {
 // Where the lines that need footage are among the first `end`.
 spec fn checked_positions(events: [EventLine], end: Int) -> List<Int> {
   claim every at in result {
-    0 <= at < end and at < events.size and needs_footage(events[at])
+    0 <= at < end and at < events.size and needs_footage_by_rule(events[at])
   }
 
   claim every at, event in events {
-    if at < end and needs_footage(event) { result.has(at) }
+    if at < end and needs_footage_by_rule(event) { result.has(at) }
   }
 
   if end <= 0 { return [] }
   earlier = checked_positions(events, end - 1)
-  if events.get(end - 1) is some(last) and needs_footage(last) {
+  if events.get(end - 1) is some(last) and needs_footage_by_rule(last) {
     earlier + [end - 1]
   } else {
     earlier
@@ -288,8 +283,8 @@ spec fn are_valid(events: [EventLine], speeds: Map<Int, Speed>, rate: Rate) -> B
   (any event in events { event.track.is_picture })
     and (every at in 0..events.size { follows_blend_rules(events, at) })
     and every at, event in events {
-      if needs_footage(event) {
-        has_valid_source(event, blend_after(events, at), speeds.get(event.line), rate)
+      if needs_footage_by_rule(event) {
+        has_valid_source(event, tail_frames_by_rule(events, at), speeds.get(event.line), rate)
       }
     }
 }
@@ -320,7 +315,7 @@ fn timeline_of(events: [EventLine], speeds: Map<Int, Speed>, rate: Rate) -> Time
 
   claim if succeeds {
     every event in events {
-      if needs_footage(event) { has_clip(result, event) }
+      if needs_footage_by_rule(event) { has_clip(result, event) }
     }
   }
 
@@ -333,12 +328,12 @@ fn timeline_of(events: [EventLine], speeds: Map<Int, Speed>, rate: Rate) -> Time
     }
 
     invariant every done, earlier in events[..at] {
-      if needs_footage(earlier) {
-        has_valid_source(earlier, blend_after(events, done), speeds.get(earlier.line), rate)
+      if needs_footage_by_rule(earlier) {
+        has_valid_source(earlier, tail_frames_by_rule(events, done), speeds.get(earlier.line), rate)
       }
     }
 
-    if event.is_checked() {
+    if event.needs_footage() {
       clips.push(clip_of(events, at, speeds.get(event.line), rate))
     }
   }
@@ -384,7 +379,7 @@ pub fn parse(text: Str, rate: Rate) -> Timeline {
       if content.trim_start().first() is some('0'..='9') {
         any event: EventLine {
           Line.event(event).is_written_as(content, index + 1, rate)
-            and (not needs_footage(event) or has_clip(result, event))
+            and (not needs_footage_by_rule(event) or has_clip(result, event))
         }
       }
     }

@@ -34,8 +34,15 @@ pub data SpeedLine { reel: Text, speed: Speed, source_in: FrameOfDay }
 // A note is any line that says nothing about an event.
 pub type Line = note | event(EventLine) | speed(SpeedLine)
 
+// The rule for `needs_footage`, which is kept apart so that one slip can't change both.
+pub spec fn needs_footage_by_rule(event: EventLine) -> Bool {
+  event.track.is_picture and event.reel != "BL" and event.reel != "BLACK"
+}
+
 // Black and sound need no footage.
-pub fn EventLine.is_checked(self) -> Bool {
+pub fn EventLine.needs_footage(self) -> Bool {
+  claim result == needs_footage_by_rule(self)
+
   @track.is_picture and @reel != "BL" and @reel != "BLACK"
 }
 
@@ -44,11 +51,19 @@ pub fn EventLine.is_blend(self) -> Bool { @blend_frames > 0 }
 // Leading zeros make no difference to a number.
 pub fn EventLine.bare_number(self) -> Str { @number.trim_start_chars("0") }
 
+// The rule for `record_frames`, which is kept apart so that one slip can't change both.
+pub spec fn record_frames_by_rule(event: EventLine, rate: Rate) -> Int {
+  (event.record_out - event.record_in).floor_mod(rate.per_day())
+}
+
 pub fn EventLine.record_frames(self, rate: Rate) -> FrameOfDay {
+  claim result == record_frames_by_rule(self, rate)
+
   rate.frames_between(@record_in, @record_out)
 }
 
-spec fn is_comment(content: [u8]) -> Bool {
+// The rule for `is_ignored`, which is kept apart so that one slip can't change both.
+spec fn is_ignored_by_rule(content: [u8]) -> Bool {
   start = content.trim_start()
   start.size == 0
     or start.starts_with("TITLE:")
@@ -58,8 +73,23 @@ spec fn is_comment(content: [u8]) -> Bool {
     or start.starts_with("EFFECTS NAME IS")
 }
 
-spec fn is_number(word: [u8]) -> Bool {
+fn is_ignored(content: [u8]) -> Bool {
+  claim result == is_ignored_by_rule(content)
+
+  start = content.trim_start()
+  start.is_empty()
+    or ["TITLE:", "*", ">>>", "AUD", "EFFECTS NAME IS"].any(prefix => start.starts_with(prefix))
+}
+
+// The rule for `is_digits`, which is kept apart so that one slip can't change both.
+spec fn is_digits_by_rule(word: [u8]) -> Bool {
   word.size > 0 and every byte in word { '0' <= byte <= '9' }
+}
+
+fn is_digits(word: [u8]) -> Bool {
+  claim result == is_digits_by_rule(word)
+
+  not word.is_empty() and word.all(byte => byte.is_digit())
 }
 
 spec fn states_mode(words: [List<u8>], rate: Rate) -> Bool {
@@ -73,7 +103,7 @@ spec fn names_kind(words: [List<u8>], blend_frames: Int) -> Bool {
   if blend_frames == 0 { return words.size == 1 and words[0] == "C" }
   words.size == 2
     and (words[0] == "D"
-      or (words[0].size == 4 and words[0][0] == 'W' and is_number(words[0][1..])))
+      or (words[0].size == 4 and words[0][0] == 'W' and is_digits_by_rule(words[0][1..])))
     and words[1].parse_digits(10) == blend_frames
 }
 
@@ -107,27 +137,14 @@ spec fn names_speed_line(words: [List<u8>], rate: Rate, change: SpeedLine) -> Bo
 pub spec fn Line.is_written_as(self, content: [u8], line: Int, rate: Rate) -> Bool {
   claim if result and content.trim_start().first() is some('0'..='9') { self is :event(_) }
 
-  if is_comment(content) { return self is :note }
+  if is_ignored_by_rule(content) { return self is :note }
   words = content.word_list()
   match self {
     :note => states_mode(words, rate)
-    :event(event) => names_event(words, rate, event) and is_number(words[0]) and event.line == line
+    :event(event) =>
+      names_event(words, rate, event) and is_digits_by_rule(words[0]) and event.line == line
     :speed(change) => names_speed_line(words, rate, change) and words[0] == "M2"
   }
-}
-
-fn is_ignored(content: [u8]) -> Bool {
-  claim result == is_comment(content)
-
-  start = content.trim_start()
-  start.is_empty()
-    or ["TITLE:", "*", ">>>", "AUD", "EFFECTS NAME IS"].any(prefix => start.starts_with(prefix))
-}
-
-fn is_digits(word: [u8]) -> Bool {
-  claim result == is_number(word)
-
-  not word.is_empty() and word.all(byte => byte.is_digit())
 }
 
 fn check_frame_code_mode(words: [Str], rate: Rate) {

@@ -43,7 +43,7 @@ pub spec fn lists(text: [u8], rate: Rate, edits: [Edit]) -> Bool {
     }
 }
 
-spec fn is_sound(line: [u8], rate: Rate) -> Bool {
+spec fn is_well_written(line: [u8], rate: Rate) -> Bool {
   if has_stray_break(line) { return false }
   if is_row(line) {
     any item: Edit { names_edit(words_of(line), rate, item) }
@@ -122,7 +122,7 @@ fn read_edits(text: Str) -> rows.Contents<Edit> {
       if opens_with(lines_of(text), rate) {
         mistake.line is some(line)
           and lines_of(text).get(line - 1) is some(content)
-          and not is_sound(content, rate)
+          and not is_well_written(content, rate)
       }
     }
   }

@@ -5,10 +5,23 @@ import ./timecode { Rate, longest_day }
 // In thousandths of a source frame a second. A negative speed plays backwards.
 pub type Speed = Int where -9_999_999 <= it <= 9_999_999
 
+// The rule for `normal_speed`, which is kept apart so that one slip can't change both.
+// A speed that isn't a whole number of tenths is divided by 23.976, 29.97 or 59.94 at those rates.
+pub spec fn normal_speed_by_rule(rate: Rate, speed: Int) -> Int {
+  match rate {
+    :ntsc_24 if speed % 100 != 0 => 23_976
+    :ntsc_30 | :drop_30 if speed % 100 != 0 => 29_970
+    :ntsc_60 | :drop_60 if speed % 100 != 0 => 59_940
+    else => 1000 * rate.per_second
+  }
+}
+
 // What a speed is divided by. A list doesn't say whether it counts in labels, as with 048.0 at
 // 23.976, or at the true rate, as with 047.952, so that goes by whether the speed is in whole
 // tenths.
-fn normal(rate: Rate, speed: Speed) -> Speed {
+fn normal_speed(rate: Rate, speed: Speed) -> Speed {
+  claim result == normal_speed_by_rule(rate, speed)
+
   if speed % 100 == 0 { 1000 * rate.per_second } else { rate.thousandths }
 }
 
@@ -60,20 +73,11 @@ pub spec fn is_the_rate(rate: Rate, speed: Int) -> Bool {
   names_speed(rate.title.trim_suffix("df"), speed) or speed == 1000 * rate.per_second
 }
 
-// A speed that isn't a whole number of tenths is divided by 23.976, 29.97 or 59.94 at those rates.
-pub spec fn divisor(rate: Rate, speed: Int) -> Int {
-  match rate {
-    :ntsc_24 if speed % 100 != 0 => 23_976
-    :ntsc_30 | :drop_30 if speed % 100 != 0 => 29_970
-    :ntsc_60 | :drop_60 if speed % 100 != 0 => 59_940
-    else => 1000 * rate.per_second
-  }
-}
-
 // Whether playing this many record frames uses the source frame that's `step` frames from the
 // first.
 pub spec fn reaches(rate: Rate, speed: Int, record_frames: Int, step: Int) -> Bool {
-  record_frames > 0 and (step == 0 or 0 < step * divisor(rate, speed) < record_frames * speed.abs())
+  record_frames > 0
+    and (step == 0 or 0 < step * normal_speed_by_rule(rate, speed) < record_frames * speed.abs())
 }
 
 // How many source frames it takes to play this many record frames. A freeze takes one.
@@ -84,5 +88,5 @@ pub fn frames_used(rate: Rate, speed: Speed, record_frames: Int) -> Size {
   }
 
   if record_frames == 0 { return 0 }
-  max((record_frames * speed.abs()).ceil_div(normal(rate, speed)), 1)
+  max((record_frames * speed.abs()).ceil_div(normal_speed(rate, speed)), 1)
 }
