@@ -1,12 +1,13 @@
-// Reads a CMX 3600 list, and works out the source frames that its picture plays.
-import ./cmx_blends { check_blends, follows_blend_rules, tail_frames_by_rule }
-import ./cmx_clip { clip_of, has_valid_source, is_clip_of }
+// Reads a CMX 3600 list. cmx_line reads each line, cmx_blends and cmx_speeds fit the lines
+// together, and cmx_timeline gathers the source frames that cmx_clip finds for each.
+import ./cmx_blends { check_blends }
 import ./cmx_line { EventLine, Line, needs_footage_by_rule }
 import ./cmx_speeds { are_speeds_of, find_speeds, follows_speed_rules }
+import ./cmx_timeline { are_played_by, are_valid, has_clip, timeline_of }
 import ./motion { Speed }
 import ./text_file { Mistake, has_stray_break, lines_of }
 import ./timecode { Rate }
-import ./timeline { Clip, Timeline }
+import ./timeline { Timeline }
 
 // Whether the first line that isn't blank starts with TITLE:, after any byte-order mark.
 pub fn is_cmx(text: Str) -> Bool {
@@ -57,94 +58,6 @@ fn read_lines(text: Str, rate: Rate) -> List<Line> {
   }
 
   lines
-}
-
-// Where the lines that need footage are among the first `end`.
-spec fn checked_positions(events: [EventLine], end: Int) -> List<Int> {
-  claim every at in result {
-    0 <= at < end and at < events.size and needs_footage_by_rule(events[at])
-  }
-
-  claim every at, event in events {
-    if at < end and needs_footage_by_rule(event) { result.has(at) }
-  }
-
-  if end <= 0 { return [] }
-  earlier = checked_positions(events, end - 1)
-  if events.get(end - 1) is some(last) and needs_footage_by_rule(last) {
-    earlier + [end - 1]
-  } else {
-    earlier
-  }
-}
-
-spec fn are_valid(events: [EventLine], speeds: Map<Int, Speed>, rate: Rate) -> Bool {
-  (any event in events { event.track.is_picture })
-    and (every at in 0..events.size { follows_blend_rules(events, at) })
-    and every at, event in events {
-      if needs_footage_by_rule(event) {
-        has_valid_source(event, tail_frames_by_rule(events, at), speeds.get(event.line), rate)
-      }
-    }
-}
-
-// Each line that needs footage has a clip, in order, and each event is counted by its C line.
-spec fn are_played_by(events: [EventLine], speeds: Map<Int, Speed>, list: Timeline) -> Bool {
-  positions = checked_positions(events, events.size)
-  list.edit_count == events.count(event => event.blend_frames == 0 and event.track.is_picture)
-    and list.sound_event_count
-      == events.count(event => event.blend_frames == 0 and not event.track.is_picture)
-    and list.clips.size == positions.size
-    and every index, at in positions {
-      is_clip_of(events, at, speeds.get(events[at].line), list.rate, list.clips[index])
-    }
-}
-
-spec fn has_clip(list: Timeline, event: EventLine) -> Bool {
-  any clip in list.clips { clip.line == event.line and clip.reel == event.reel }
-}
-
-fn timeline_of(events: [EventLine], speeds: Map<Int, Speed>, rate: Rate) -> Timeline {
-  proved require every event in events { event.has_valid_record(rate) }
-  proved require every at in 0..events.size { follows_blend_rules(events, at) }
-  claim succeeds == are_valid(events, speeds, rate)
-  claim if succeeds {
-    result.rate == rate and are_played_by(events, speeds, result)
-  }
-
-  claim if succeeds {
-    every event in events {
-      if needs_footage_by_rule(event) { has_clip(result, event) }
-    }
-  }
-
-  var clips = List<Clip>()
-  for at, event in events {
-    invariant clips.size == checked_positions(events, at).size
-    invariant every clip in clips { clip.fits(rate) }
-    invariant every index, done in checked_positions(events, at) {
-      is_clip_of(events, done, speeds.get(events[done].line), rate, clips[index])
-    }
-
-    invariant every done, earlier in events[..at] {
-      if needs_footage_by_rule(earlier) {
-        has_valid_source(earlier, tail_frames_by_rule(events, done), speeds.get(earlier.line), rate)
-      }
-    }
-
-    if event.needs_footage() {
-      clips.push(clip_of(events, at, speeds.get(event.line), rate))
-    }
-  }
-
-  // Each event has exactly one C line.
-  edit_count = events.count(event => not event.is_blend() and event.track.is_picture)
-  sound_event_count = events.count(event => not event.is_blend() and not event.track.is_picture)
-  if edit_count == 0 {
-    fail Mistake { line: none, message: "the list has no picture events" }
-  }
-
-  Timeline(rate, clips, edit_count, sound_event_count)
 }
 
 spec fn events_among(lines: [Line]) -> List<EventLine> {

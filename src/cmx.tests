@@ -23,7 +23,7 @@ test "a list is CMX if its first line that isn't blank starts with TITLE:" {
 test "a picture line needs its source range, with any line ending" {
   text = ["\u{feff}TITLE: #1", "", "007\t#A  V C {source} {record}"].join(each("\n", "\r\n", "\r"))
   expect parse(text, :whole_25).clips == [
-    Clip {
+    timeline.Clip {
       name: "007",
       line: 3,
       edit_line: 3,
