@@ -29,12 +29,12 @@ pub data EventLine {
   record_out: FrameOfDay,
 }
 
-pub data SpeedLine { reel: Text, speed: Speed, source_in: FrameOfDay }
+pub data SpeedLine { line: Int, reel: Text, speed: Speed, source_in: FrameOfDay }
 
 // A note is any line that says nothing about an event.
 pub type Line = note | event(EventLine) | speed(SpeedLine)
 
-// The rule for `needs_footage`, which is kept apart so that one slip can't change both.
+// The rule for `needs_footage`, which is kept apart so that one slip can't m2 both.
 pub spec fn needs_footage_by_rule(event: EventLine) -> Bool {
   event.track.is_picture and event.reel != "BL" and event.reel != "BLACK"
 }
@@ -51,7 +51,7 @@ pub fn EventLine.is_blend(self) -> Bool { @blend_frames > 0 }
 // Leading zeros make no difference to a number.
 pub fn EventLine.bare_number(self) -> Str { @number.trim_start_chars("0") }
 
-// The rule for `record_frames`, which is kept apart so that one slip can't change both.
+// The rule for `record_frames`, which is kept apart so that one slip can't m2 both.
 pub spec fn record_frames_by_rule(event: EventLine, rate: Rate) -> Int {
   (event.record_out - event.record_in).floor_mod(rate.per_day())
 }
@@ -62,7 +62,7 @@ pub fn EventLine.record_frames(self, rate: Rate) -> FrameOfDay {
   rate.frames_between(@record_in, @record_out)
 }
 
-// The rule for `is_ignored`, which is kept apart so that one slip can't change both.
+// The rule for `is_ignored`, which is kept apart so that one slip can't m2 both.
 spec fn is_ignored_by_rule(content: [u8]) -> Bool {
   start = content.trim_start()
   start.size == 0
@@ -81,7 +81,7 @@ fn is_ignored(content: [u8]) -> Bool {
     or ["TITLE:", "*", ">>>", "AUD", "EFFECTS NAME IS"].any(prefix => start.starts_with(prefix))
 }
 
-// The rule for `is_digits`, which is kept apart so that one slip can't change both.
+// The rule for `is_digits`, which is kept apart so that one slip can't m2 both.
 spec fn is_digits_by_rule(word: [u8]) -> Bool {
   word.size > 0 and every byte in word { '0' <= byte <= '9' }
 }
@@ -126,11 +126,11 @@ spec fn names_event(words: [List<u8>], rate: Rate, event: EventLine) -> Bool {
     and event.has_valid_record(rate)
 }
 
-spec fn names_speed_line(words: [List<u8>], rate: Rate, change: SpeedLine) -> Bool {
+spec fn names_speed_line(words: [List<u8>], rate: Rate, m2: SpeedLine) -> Bool {
   words.size == 4
-    and words[1] == change.reel
-    and names_speed(words[2], change.speed)
-    and names_point(words[3], rate, change.source_in)
+    and words[1] == m2.reel
+    and names_speed(words[2], m2.speed)
+    and names_point(words[3], rate, m2.source_in)
 }
 
 // This is what the content says, as the line with this number.
@@ -143,7 +143,7 @@ pub spec fn Line.is_written_as(self, content: [u8], line: Int, rate: Rate) -> Bo
     :note => states_mode(words, rate)
     :event(event) =>
       names_event(words, rate, event) and is_digits_by_rule(words[0]) and event.line == line
-    :speed(change) => names_speed_line(words, rate, change) and words[0] == "M2"
+    :speed(m2) => names_speed_line(words, rate, m2) and words[0] == "M2" and m2.line == line
   }
 }
 
@@ -221,16 +221,20 @@ fn read_event(words: [Str], line: Int, rate: Rate) -> EventLine {
   }
 }
 
-fn read_speed_line(words: [Str], rate: Rate) -> SpeedLine {
-  claim if succeeds { names_speed_line(words, rate, result) }
-  claim every change: SpeedLine {
-    if names_speed_line(words, rate, change) { succeeds and result == change }
+fn read_speed_line(words: [Str], line: Int, rate: Rate) -> SpeedLine {
+  claim if succeeds {
+    names_speed_line(words, rate, result) and result.line == line
+  }
+
+  claim every m2: SpeedLine {
+    if names_speed_line(words, rate, m2) { succeeds and result == SpeedLine { ..m2, line } }
   }
 
   [_, reel, speed, source_in] = words
     else fail Problem { message: "expected M2 REEL SPEED SOURCE-IN" }
 
   SpeedLine {
+    line,
     reel,
     speed: motion.read_speed(speed),
     source_in: notation.read_frame(rate, source_in),
@@ -254,7 +258,7 @@ pub fn parse(content: Str, line: Int, rate: Rate) -> Line {
       check_frame_code_mode(words, rate)
       :note
     }
-    ["M2", ..] => :speed(read_speed_line(words, rate))
+    ["M2", ..] => :speed(read_speed_line(words, line, rate))
     [first, ..] if is_digits(first) => :event(read_event(words, line, rate))
     else => fail Problem { message: "expected an event line, M2, FCM: or a comment with *" }
   }

@@ -1,49 +1,73 @@
 // Matches the M2 lines of a CMX list with the event lines that they give a speed to.
+//
+// A line is known by its line number, in the rules and in the code.
 part proofs/cmx_speeds
 
-import ./cmx_line { Line }
+import ./cmx_line { EventLine, Line, SpeedLine }
 import ./motion { Speed }
 import ./text_file { Mistake }
 
-// There's an event line at `index`, and every one from there up to `end` shares its number.
-spec fn is_in_latest_run(lines: [Line], index: Int, end: Int) -> Bool {
-  0 <= index < end <= lines.size and lines[index] is :event(event) and every later in index..end {
-    if lines[later] is :event(other) { other.bare_number() == event.bare_number() }
+spec fn line_at(lines: [Line], line: Int) -> Line? { lines.get(line - 1) }
+
+spec fn event_at(lines: [Line], line: Int) -> EventLine? {
+  if line_at(lines, line) is some(:event(event)) { event } else { none }
+}
+
+spec fn m2_at(lines: [Line], line: Int) -> SpeedLine? {
+  if line_at(lines, line) is some(:speed(m2)) { m2 } else { none }
+}
+
+// Each event line and M2 has its own line number.
+spec fn are_numbered(lines: [Line]) -> Bool {
+  every line: Int {
+    (if event_at(lines, line) is some(event) { event.line == line })
+      and if m2_at(lines, line) is some(m2) { m2.line == line }
   }
 }
 
-spec fn starts_at(line: Line, reel: [u8], source_in: Int) -> Bool {
-  line is :event(event) and event.reel == reel and event.source_in == source_in
+// There's an event on `event_line`, and every one from there to `last_line` shares its number.
+spec fn is_in_latest_run(lines: [Line], event_line: Int, last_line: Int) -> Bool {
+  event_line <= last_line
+    and event_at(lines, event_line) is some(event)
+    and every later in event_line..=last_line {
+      if event_at(lines, later) is some(other) { other.bare_number() == event.bare_number() }
+    }
 }
 
-// There's an M2 line at `from`, and it matches the event line at `to`.
-spec fn matches(lines: [Line], from: Int, to: Int) -> Bool {
-  lines.get(from) is some(:speed(change))
-    and is_in_latest_run(lines, to, from)
-    and starts_at(lines[to], change.reel, change.source_in)
+spec fn starts_at(lines: [Line], event_line: Int, reel: [u8], source_in: Int) -> Bool {
+  event_at(lines, event_line) is some(event) and event.reel == reel and event.source_in == source_in
+}
+
+// There's an M2 on `m2_line`, and it matches the event on `event_line`.
+spec fn matches(lines: [Line], m2_line: Int, event_line: Int) -> Bool {
+  m2_at(lines, m2_line) is some(m2)
+    and is_in_latest_run(lines, event_line, m2_line)
+    and starts_at(lines, event_line, m2.reel, m2.source_in)
 }
 
 // These two M2 lines are for one run, reel and SOURCE-IN.
-spec fn share_a_match(lines: [Line], from: Int, other: Int) -> Bool {
-  any to: Int { matches(lines, from, to) and matches(lines, other, to) }
+spec fn share_a_match(lines: [Line], m2_line: Int, other_m2_line: Int) -> Bool {
+  any event_line: Int {
+    matches(lines, m2_line, event_line) and matches(lines, other_m2_line, event_line)
+  }
 }
 
-spec fn is_lone(lines: [Line], from: Int) -> Bool {
+spec fn is_lone(lines: [Line], m2_line: Int) -> Bool {
   every other: Int {
-    if share_a_match(lines, from, other) { other == from }
+    if share_a_match(lines, m2_line, other) { other == m2_line }
   }
 }
 
 // A lone M2 line serves each line that it matches. Several go to their lines in order, one each.
-spec fn gives_speed(lines: [Line], from: Int, to: Int) -> Bool {
-  m2_lines_above = range_list(0, from).count(other => share_a_match(lines, from, other))
-  matches_above = range_list(0, to).count(other => matches(lines, from, other))
-  matches(lines, from, to) and (is_lone(lines, from) or m2_lines_above == matches_above)
+spec fn gives_speed(lines: [Line], m2_line: Int, event_line: Int) -> Bool {
+  m2s_above = range_list(0, m2_line).count(other => share_a_match(lines, m2_line, other))
+  matches_above = range_list(0, event_line).count(other => matches(lines, m2_line, other))
+  matches(lines, m2_line, event_line) and (is_lone(lines, m2_line) or m2s_above == matches_above)
 }
 
-spec fn have_same_timecodes(line: Line, other: Line) -> Bool {
-  line is :event(first)
-    and other is :event(second)
+spec fn have_same_timecodes(lines: [Line], event_line: Int, other_line: Int) -> Bool {
+  event_at(lines, event_line) is some(first)
+    and event_at(lines, other_line) is some(second)
     and first.source_in == second.source_in
     and first.source_out == second.source_out
     and first.record_in == second.record_in
@@ -53,103 +77,107 @@ spec fn have_same_timecodes(line: Line, other: Line) -> Bool {
 // Each M2 line serves a line above it, and each line that an M2 matches is served. Lines that one
 // M2 serves have the same timecodes.
 pub spec fn follows_speed_rules(lines: [Line]) -> Bool {
-  (every from, line in lines {
-    if line is :speed(_) {
-      any to: Int { gives_speed(lines, from, to) }
+  (every m2_line: Int {
+    if m2_at(lines, m2_line) is not none {
+      any event_line: Int { gives_speed(lines, m2_line, event_line) }
     }
   })
-    and every from: Int, to: Int {
-      if matches(lines, from, to) {
-        any other: Int { gives_speed(lines, other, to) }
+    and every m2_line: Int, event_line: Int {
+      if matches(lines, m2_line, event_line) {
+        any other: Int { gives_speed(lines, other, event_line) }
       }
     }
-    and every from: Int, to: Int, other: Int {
-      if gives_speed(lines, from, to) and gives_speed(lines, from, other) {
-        have_same_timecodes(lines[to], lines[other])
+    and every m2_line: Int, event_line: Int, other: Int {
+      if gives_speed(lines, m2_line, event_line) and gives_speed(lines, m2_line, other) {
+        have_same_timecodes(lines, event_line, other)
       }
     }
 }
 
 // These are the speeds that the M2 lines give, and no others.
 pub spec fn are_speeds_of(speeds: Map<Int, Speed>, lines: [Line]) -> Bool {
-  (every from: Int, to: Int {
-    if gives_speed(lines, from, to) {
-      lines[from] is :speed(change) and speeds.get(to + 1) == change.speed
+  (every m2_line: Int, event_line: Int {
+    if gives_speed(lines, m2_line, event_line) {
+      m2_at(lines, m2_line) is some(m2) and speeds.get(event_line) == m2.speed
     }
   })
-    and every line: Int {
-      if speeds.has(line) {
-        any from: Int { gives_speed(lines, from, line - 1) }
+    and every event_line: Int {
+      if speeds.has(event_line) {
+        any m2_line: Int { gives_speed(lines, m2_line, event_line) }
       }
     }
 }
 
 // The M2 lines for one run, reel and SOURCE-IN, and the event lines that the last of them matches.
-// Both lists hold indexes, in order.
-data Group { m2_lines: List<Int> = [], events: List<Int> = [] }
+// Both are in order.
+data Group { m2s: List<read SpeedLine> = [], events: List<read EventLine> = [] }
 
 // Each group, by its first event line. Refuses an M2 that has no line left above it to serve.
 fn find_groups(lines: [Line]) -> Map<Int, Group> {
+  proved require are_numbered(lines)
   claim if succeeds { are_groups_of(result, lines, lines.size) }
   claim if fails { not follows_speed_rules(lines) }
 
   // The latest run of event lines is kept by reel and SOURCE-IN, since it may be the whole list.
-  var groups = Map<Int, Group>(), run = Map<(Text, Int), List<Int>>(), number = ""
-  for index, line in lines {
-    invariant are_groups_of(groups, lines, index)
-    invariant every at: Int {
-      if is_in_latest_run(lines, at, index) {
-        lines[at] is :event(event) and event.bare_number() == number
+  var groups = Map<Int, Group>(), run = Map<(Text, Int), List<read EventLine>>(), number = ""
+  for done, line in lines {
+    invariant are_groups_of(groups, lines, done)
+    invariant every event_line: Int {
+      if is_in_latest_run(lines, event_line, done) {
+        event_at(lines, event_line) is some(event) and event.bare_number() == number
       }
     }
 
-    invariant every key: (Text, Int), at: Int {
-      (run.get(key) is some(matched) and matched.has(at))
-        == (is_in_latest_run(lines, at, index) and starts_at(lines[at], key.0, key.1))
+    invariant every key: (Text, Int), event_line: Int {
+      (run.get(key) is some(matched) and has_event_on(matched, event_line))
+        == (is_in_latest_run(lines, event_line, done)
+          and starts_at(lines, event_line, key.0, key.1))
     }
 
-    invariant every _, matched in run {
-      matched.size > 0 and is_ascending(matched) and every at in matched { 0 <= at < index }
-    }
+    invariant every _, matched in run { matched.size > 0 and are_events_of(matched, lines, done) }
 
     invariant every _, matched in run {
-      if groups.get(matched[0]) is some(group) {
+      if groups.get(matched[0].line) is some(group) {
         group.events.size <= matched.size
-          and every at, event in group.events { event == matched[at] }
+          and every at, event in group.events { identical(event, matched[at]) }
       }
     }
 
+    prove line_at(lines, done + 1) is some(written) and identical(written, line)
     match line {
       :note => {}
       :event(event) => {
         if event.bare_number() != number { (run, number) = (Map(), event.bare_number()) }
-        run.get_or_insert((event.reel, event.source_in), []).push(index)
+        run.get_or_insert((event.reel, event.source_in), []).push(event)
       }
-      :speed(change) => {
-        matched = run.get((change.reel, change.source_in)) else fail Mistake {
-          line: index + 1,
+      :speed(m2) => {
+        matched = run.get((m2.reel, m2.source_in)) else fail Mistake {
+          line: m2.line,
           message: "no line of the latest number has this reel and SOURCE-IN",
         }
 
-        prove every to: Int { matched.has(to) == matches(lines, index, to) }
-        prove every from in 0..index {
-          if matches(lines, from, matched[0]) { groups.has(matched[0]) }
+        prove every event_line: Int {
+          has_event_on(matched, event_line) == matches(lines, m2.line, event_line)
+        }
+
+        prove every m2_line in 0..m2.line {
+          if matches(lines, m2_line, matched[0].line) { groups.has(matched[0].line) }
         }
 
         prove every first, _ in groups {
-          if matches(lines, index, first) { first == matched[0] }
+          if matches(lines, m2.line, first) { first == matched[0].line }
         }
 
-        edit group = groups.get_or_insert(matched[0], Group {})
-        if group.m2_lines.size == matched.size {
-          proof group.leaves_none_for(lines, index)
+        edit group = groups.get_or_insert(matched[0].line, Group {})
+        if group.m2s.size == matched.size {
+          proof group.leaves_none_for(lines, m2.line)
           last = matched[matched.size - 1]
-          fail Mistake { line: index + 1, message: "line {last + 1} has a speed already" }
+          fail Mistake { line: m2.line, message: "line {last.line} has a speed already" }
         }
 
-        group.m2_lines.push(index)
+        group.m2s.push(m2)
         group.events.extend(matched[group.events.size..])
-        prove group.events == matched
+        prove identical(group.events, matched)
       }
     }
   }
@@ -157,8 +185,7 @@ fn find_groups(lines: [Line]) -> Map<Int, Group> {
   groups
 }
 
-fn timecodes(line: Line) -> (Int, Int, Int, Int)? {
-  :event(event) = line else return none
+fn timecodes(event: EventLine) -> (Int, Int, Int, Int) {
   (event.source_in, event.source_out, event.record_in, event.record_out)
 }
 
@@ -168,9 +195,9 @@ fn Group.check(self, lines: [Line]) {
   claim if succeeds { @has_enough(lines) }
   claim if fails { not follows_speed_rules(lines) }
 
-  count = @m2_lines.size
+  count = @m2s.size
   if count == @events.size { return }
-  line = @m2_lines[count - 1] + 1
+  line = @m2s[count - 1].line
   cure = "each line needs its own M2"
   if count > 1 {
     proof @has_one_server(lines, count)
@@ -180,24 +207,25 @@ fn Group.check(self, lines: [Line]) {
 
   first = @events[0]
   for at, other in @events {
-    if timecodes(lines[other]) != timecodes(lines[first]) {
+    if timecodes(other) != timecodes(first) {
       proof @serves_in_order(lines, 0, 0)
       proof @serves_in_order(lines, 0, at)
-      both = "lines {first + 1} and {other + 1} both match"
+      both = "lines {first.line} and {other.line} both match"
       fail Mistake { line, message: "{both}, and their timecodes differ: {cure}" }
     }
   }
 }
 
-// The M2 line that serves the event line at this position in the group.
-fn Group.m2_line_for(self, at: Size) -> Int {
-  proved require @m2_lines.size == 1 or at < @m2_lines.size
+// The speed of the event line at this position in the group.
+fn Group.speed_for(self, at: Size) -> Speed {
+  proved require @m2s.size == 1 or at < @m2s.size
 
-  @m2_lines[if @m2_lines.size == 1 { 0 } else { at }]
+  @m2s[if @m2s.size == 1 { 0 } else { at }].speed
 }
 
 // The speed of each event line that has one, by its line number.
 pub fn find_speeds(lines: [Line]) -> Map<Int, Speed> {
+  proved require are_numbered(lines)
   claim succeeds == follows_speed_rules(lines)
   claim if succeeds { are_speeds_of(result, lines) }
   claim if succeeds {
@@ -208,9 +236,9 @@ pub fn find_speeds(lines: [Line]) -> Map<Int, Speed> {
 
   // One M2 never gives its speed to two lines whose timecodes differ.
   claim if succeeds {
-    every from: Int, to: Int, other: Int {
-      if gives_speed(lines, from, to) and gives_speed(lines, from, other) {
-        have_same_timecodes(lines[to], lines[other])
+    every m2_line: Int, event_line: Int, other: Int {
+      if gives_speed(lines, m2_line, event_line) and gives_speed(lines, m2_line, other) {
+        have_same_timecodes(lines, event_line, other)
       }
     }
   }
@@ -231,11 +259,10 @@ pub fn find_speeds(lines: [Line]) -> Map<Int, Speed> {
         if before.has(line) { speeds.has(line) }
       }
 
-      invariant every done in group.events[..at] { speeds.has(done + 1) }
+      invariant every done in group.events[..at] { speeds.has(done.line) }
 
       proof group.has_one_server(lines, at)
-      :speed(change) = lines[group.m2_line_for(at)] else panic("a group's M2 lines are M2 lines")
-      speeds[event + 1] = change.speed
+      speeds[event.line] = group.speed_for(at)
     }
   }
 

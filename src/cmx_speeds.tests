@@ -1,5 +1,4 @@
 // Compares the speeds with a model that sorts lines into piles, by run, reel and SOURCE-IN.
-import ./cmx_line { EventLine, SpeedLine }
 
 table Piece       | reel: Str {
   event           | "A"
@@ -14,14 +13,15 @@ table Piece       | reel: Str {
 fn lines_for(pieces: [Piece]) -> List<Line> {
   var lines = List<Line>(), number = 1
   for index, piece in pieces {
+    line = index + 1
     if piece is :speed | :speed_elsewhere {
-      lines.push(:speed(SpeedLine { reel: piece.reel, speed: index + 1, source_in: 100 }))
+      lines.push(:speed(SpeedLine { line, reel: piece.reel, speed: line, source_in: 100 }))
       continue
     }
 
     if piece == :next_number { number = 3 - number }
     lines.push(:event(EventLine {
-      line: index + 1,
+      line,
       number: "{number}",
       reel: piece.reel,
       track: :video,
@@ -40,13 +40,12 @@ data Pile { events: List<EventLine> = [], m2_lines: List<Int> = [] }
 
 fn piles_of(lines: [Line]) -> List<Pile> {
   var piles = Map<Text, Pile>(), run = 0, number = ""
-  for index, line in lines {
+  for line in lines {
     if line is :event(event) {
       if event.number != number { (run, number) = (run + 1, event.number) }
       piles.get_or_insert("{run} {event.reel} {event.source_in}", Pile {}).events.push(event)
-    } else if line is :speed(change) {
-      piles.get_or_insert("{run} {change.reel} {change.source_in}", Pile {}).m2_lines
-        .push(index + 1)
+    } else if line is :speed(m2) {
+      piles.get_or_insert("{run} {m2.reel} {m2.source_in}", Pile {}).m2_lines.push(m2.line)
     }
   }
 

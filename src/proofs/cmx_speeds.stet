@@ -1,111 +1,169 @@
 // Why gathering M2 lines into groups gives each event line the speed that the rules ask for.
 part of cmx_speeds
 
-spec fn is_ascending(indexes: [Int]) -> Bool {
-  every j in 0..indexes.size {
-    every i in 0..j { indexes[i] < indexes[j] }
-  }
-}
-
-// This is a whole group among the first `end` lines, and each M2 has a line of its own above it.
-spec fn Group.is_among(self, lines: [Line], end: Int) -> Bool {
-  0 < @m2_lines.size <= @events.size
-    and is_ascending(@m2_lines)
-    and is_ascending(@events)
-    and (every at, from in @m2_lines { 0 <= @events[at] < from < end <= lines.size })
-    and (every to: Int {
-      @events.has(to) == matches(lines, @m2_lines[@m2_lines.size - 1], to)
-    })
-    and every from: Int {
-      @m2_lines.has(from) == (from < end and matches(lines, from, @events[0]))
+// These are event lines of the list, in order, up to `last_line`.
+spec fn are_events_of(events: [read EventLine], lines: [Line], last_line: Int) -> Bool {
+  (every event in events {
+    0 < event.line <= last_line
+      and event_at(lines, event.line) is some(written)
+      and identical(written, event)
+  })
+    and every j in 0..events.size {
+      every i in 0..j { events[i].line < events[j].line }
     }
 }
 
-proof fn count_is_size(indexes: [Int], end: Int, is_counted: fn(Int) -> Bool) {
-  require is_ascending(indexes), every index in indexes { 0 <= index < end }
-  require every index in 0..end { is_counted(index) == indexes.has(index) }
+// These are M2 lines of the list, in order, up to `last_line`.
+spec fn are_m2s_of(m2s: [read SpeedLine], lines: [Line], last_line: Int) -> Bool {
+  (every m2 in m2s {
+    0 < m2.line <= last_line and m2_at(lines, m2.line) is some(written) and identical(written, m2)
+  })
+    and every j in 0..m2s.size {
+      every i in 0..j { m2s[i].line < m2s[j].line }
+    }
+}
+
+spec fn has_event_on(events: [read EventLine], line: Int) -> Bool {
+  any event in events { event.line == line }
+}
+
+spec fn has_m2_on(m2s: [read SpeedLine], line: Int) -> Bool {
+  any m2 in m2s { m2.line == line }
+}
+
+// This is a whole group among the lines up to `last_line`, and each M2 has a line of its own above
+// it.
+spec fn Group.is_among(self, lines: [Line], last_line: Int) -> Bool {
+  0 < @m2s.size <= @events.size
+    and are_m2s_of(@m2s, lines, last_line)
+    and are_events_of(@events, lines, last_line)
+    and (every at, m2 in @m2s { @events[at].line < m2.line })
+    and (every event_line: Int {
+      has_event_on(@events, event_line) == matches(lines, @m2s[@m2s.size - 1].line, event_line)
+    })
+    and every m2_line: Int {
+      has_m2_on(@m2s, m2_line)
+        == (m2_line <= last_line and matches(lines, m2_line, @events[0].line))
+    }
+}
+
+spec fn is_ascending(numbers: [Int]) -> Bool {
+  every j in 0..numbers.size {
+    every i in 0..j { numbers[i] < numbers[j] }
+  }
+}
+
+proof fn count_is_size(numbers: [Int], end: Int, is_counted: fn(Int) -> Bool) {
+  require is_ascending(numbers), every number in numbers { 0 <= number < end }
+  require every number in 0..end { is_counted(number) == numbers.has(number) }
   decreases max(end, 0)
-  claim range_list(0, end).count(is_counted) == indexes.size
+  claim range_list(0, end).count(is_counted) == numbers.size
 
   if end <= 0 { return }
-  rest = if indexes.last() == end - 1 { indexes[..indexes.size - 1] } else { indexes }
+  rest = if numbers.last() == end - 1 { numbers[..numbers.size - 1] } else { numbers }
   count_is_size(rest, end - 1, is_counted)
 }
 
 // What `gives_speed` counts are positions in two lists.
-proof fn gives_speed_by_position(lines: [Line], from: Int, above: [Int], events: [Int], at: Int) {
-  require is_ascending(above), is_ascending(events), 0 <= at < events.size
+proof fn gives_speed_by_position(
+  lines: [Line],
+  m2_line: Int,
+  above: [read SpeedLine],
+  events: [read EventLine],
+  at: Int,
+) {
+  require are_m2s_of(above, lines, lines.size), are_events_of(events, lines, lines.size)
+  require 0 <= at < events.size
   require every other: Int {
-    above.has(other) == (other < from and share_a_match(lines, from, other))
+    has_m2_on(above, other) == (other < m2_line and share_a_match(lines, m2_line, other))
   }
 
-  require every to: Int { matches(lines, from, to) == (to < from and events.has(to)) }
-  require every to in events { to >= 0 }
-  claim gives_speed(lines, from, events[at])
-    == (events[at] < from and (is_lone(lines, from) or at == above.size))
+  require every event_line: Int {
+    matches(lines, m2_line, event_line)
+      == (event_line < m2_line and has_event_on(events, event_line))
+  }
 
-  if events[at] >= from { return }
-  count_is_size(above, from, other => share_a_match(lines, from, other))
-  count_is_size(events[..at], events[at], other => matches(lines, from, other))
+  claim gives_speed(lines, m2_line, events[at].line)
+    == (events[at].line < m2_line and (is_lone(lines, m2_line) or at == above.size))
+
+  event_line = events[at].line
+  if event_line >= m2_line { return }
+  m2_lines = above.map(m2 => m2.line)
+  prove every line: Int { m2_lines.has(line) == has_m2_on(above, line) }
+  count_is_size(m2_lines, m2_line, other => share_a_match(lines, m2_line, other))
+  event_lines = events[..at].map(event => event.line)
+  prove every line: Int {
+    event_lines.has(line) == (line < event_line and has_event_on(events, line))
+  }
+
+  count_is_size(event_lines, event_line, other => matches(lines, m2_line, other))
 }
 
 // Each M2 line of a group matches its event lines above, and shares a match with its M2 lines.
-proof fn Group.members_match(self, lines: [Line], end: Int, from: Int) {
-  require @is_among(lines, end), @m2_lines.has(from)
-  claim every to: Int { matches(lines, from, to) == (to < from and @events.has(to)) }
+proof fn Group.members_match(self, lines: [Line], last_line: Int, m2_line: Int) {
+  require @is_among(lines, last_line), has_m2_on(@m2s, m2_line)
+  claim every event_line: Int {
+    matches(lines, m2_line, event_line)
+      == (event_line < m2_line and has_event_on(@events, event_line))
+  }
+
   claim every other: Int {
-    @m2_lines.has(other) == (other < end and share_a_match(lines, from, other))
+    has_m2_on(@m2s, other) == (other <= last_line and share_a_match(lines, m2_line, other))
   }
 }
 
 proof fn Group.serves_in_order(self, lines: [Line], turn: Int, at: Int) {
-  require @is_among(lines, lines.size), 0 <= turn < @m2_lines.size, 0 <= at < @events.size
-  claim gives_speed(lines, @m2_lines[turn], @events[at]) == (@m2_lines.size == 1 or at == turn)
+  require @is_among(lines, lines.size), 0 <= turn < @m2s.size, 0 <= at < @events.size
+  claim gives_speed(lines, @m2s[turn].line, @events[at].line) == (@m2s.size == 1 or at == turn)
 
-  from = @m2_lines[turn]
-  @members_match(lines, lines.size, from)
-  prove if @m2_lines.size > 1 {
-    share_a_match(lines, from, @m2_lines[0]) and share_a_match(lines, from, @m2_lines[1])
+  m2_line = @m2s[turn].line
+  @members_match(lines, lines.size, m2_line)
+  prove if @m2s.size > 1 {
+    share_a_match(lines, m2_line, @m2s[0].line) and share_a_match(lines, m2_line, @m2s[1].line)
   }
 
-  gives_speed_by_position(lines, from, @m2_lines[..turn], @events, at)
+  gives_speed_by_position(lines, m2_line, @m2s[..turn], @events, at)
 }
 
 proof fn Group.has_one_server(self, lines: [Line], at: Int) {
   require @is_among(lines, lines.size), 0 <= at < @events.size
-  claim every from: Int {
-    gives_speed(lines, from, @events[at])
-      == (@m2_lines.get(if @m2_lines.size == 1 { 0 } else { at }) == from)
+  claim every m2_line: Int {
+    gives_speed(lines, m2_line, @events[at].line)
+      == (@m2s.get(if @m2s.size == 1 { 0 } else { at }) is some(m2) and m2.line == m2_line)
   }
 
-  last = @m2_lines[@m2_lines.size - 1]
-  @members_match(lines, lines.size, last)
+  @members_match(lines, lines.size, @m2s[@m2s.size - 1].line)
 
-  prove every turn, from in @m2_lines {
-    gives_speed(lines, from, @events[at]) == (@m2_lines.size == 1 or at == turn)
+  prove every turn, m2 in @m2s {
+    gives_speed(lines, m2.line, @events[at].line) == (@m2s.size == 1 or at == turn)
   } by {
     @serves_in_order(lines, turn, at)
   }
 }
 
 // An M2 line that matches no more lines than the group above it has served, serves none.
-proof fn Group.leaves_none_for(self, lines: [Line], from: Int) {
-  require @is_among(lines, from), @m2_lines.size == @events.size
-  require every to: Int { @events.has(to) == matches(lines, from, to) }
-  claim every to: Int { not gives_speed(lines, from, to) }
+proof fn Group.leaves_none_for(self, lines: [Line], m2_line: Int) {
+  require @is_among(lines, m2_line - 1), @m2s.size == @events.size
+  require every event_line: Int {
+    has_event_on(@events, event_line) == matches(lines, m2_line, event_line)
+  }
 
-  prove every at, to in @events { not gives_speed(lines, from, to) } by {
-    gives_speed_by_position(lines, from, @m2_lines, @events, at)
+  claim every event_line: Int { not gives_speed(lines, m2_line, event_line) }
+
+  prove every at, event in @events { not gives_speed(lines, m2_line, event.line) } by {
+    gives_speed_by_position(lines, m2_line, @m2s, @events, at)
   }
 }
 
-// These are the groups among the first `end` lines, each under its first event line.
-spec fn are_groups_of(groups: Map<Int, Group>, lines: [Line], end: Int) -> Bool {
-  (every first, group in groups { group.is_among(lines, end) and group.events[0] == first })
-    and every from in 0..end {
-      if lines.get(from) is some(:speed(_)) {
+// These are the groups among the lines up to `last_line`, each under its first event line.
+spec fn are_groups_of(groups: Map<Int, Group>, lines: [Line], last_line: Int) -> Bool {
+  (every first, group in groups {
+    group.is_among(lines, last_line) and group.events[0].line == first
+  })
+    and every m2_line: Int {
+      if m2_line <= last_line and m2_at(lines, m2_line) is not none {
         any first: Int {
-          groups.get(first) is some(group) and group.m2_lines.has(from)
+          groups.get(first) is some(group) and has_m2_on(group.m2s, m2_line)
         }
       }
     }
@@ -113,28 +171,27 @@ spec fn are_groups_of(groups: Map<Int, Group>, lines: [Line], end: Int) -> Bool 
 
 // It has an M2 for each event line, or one for lines that all have the same timecodes.
 spec fn Group.has_enough(self, lines: [Line]) -> Bool {
-  @m2_lines.size == @events.size
-    or (@m2_lines.size == 1 and every event in @events {
-      0 <= event < lines.size and have_same_timecodes(lines[@events[0]], lines[event])
-    })
+  @m2s.size == @events.size
+    or (@m2s.size == 1
+      and every event in @events { have_same_timecodes(lines, @events[0].line, event.line) })
 }
 
 // Each of these speeds is one that an M2 line gives.
 spec fn are_given(speeds: Map<Int, Speed>, lines: [Line]) -> Bool {
-  (every line: Int {
-    if speeds.has(line) {
-      any from: Int { gives_speed(lines, from, line - 1) }
+  (every event_line: Int {
+    if speeds.has(event_line) {
+      any m2_line: Int { gives_speed(lines, m2_line, event_line) }
     }
   })
-    and every from: Int, to: Int {
-      if gives_speed(lines, from, to) and speeds.has(to + 1) {
-        lines[from] is :speed(change) and speeds.get(to + 1) == change.speed
+    and every m2_line: Int, event_line: Int {
+      if gives_speed(lines, m2_line, event_line) and speeds.has(event_line) {
+        m2_at(lines, m2_line) is some(m2) and speeds.get(event_line) == m2.speed
       }
     }
 }
 
 spec fn Group.is_served(self, lines: [Line], speeds: Map<Int, Speed>) -> Bool {
-  @has_enough(lines) and every event in @events { speeds.has(event + 1) }
+  @has_enough(lines) and every event in @events { speeds.has(event.line) }
 }
 
 proof fn served_groups_follow_the_rules(
@@ -147,31 +204,31 @@ proof fn served_groups_follow_the_rules(
   claim follows_speed_rules(lines) and are_speeds_of(speeds, lines)
 
   prove every _, group in groups {
-    every turn, from in group.m2_lines {
-      gives_speed(lines, from, group.events[turn]) and every to: Int {
-        if matches(lines, from, to) { speeds.has(to + 1) }
+    every turn, m2 in group.m2s {
+      gives_speed(lines, m2.line, group.events[turn].line) and every event_line: Int {
+        if matches(lines, m2.line, event_line) { speeds.has(event_line) }
       }
     }
   } by {
     group.serves_in_order(lines, turn, turn)
   }
 
-  prove every from: Int, to: Int {
-    if matches(lines, from, to) { speeds.has(to + 1) }
+  prove every m2_line: Int, event_line: Int {
+    if matches(lines, m2_line, event_line) { speeds.has(event_line) }
   }
 
   prove every _, group in groups {
-    every turn, from in group.m2_lines {
-      every to: Int {
-        if gives_speed(lines, from, to) {
-          have_same_timecodes(lines[group.events[turn]], lines[to])
+    every turn, m2 in group.m2s {
+      every event_line: Int {
+        if gives_speed(lines, m2.line, event_line) {
+          have_same_timecodes(lines, group.events[turn].line, event_line)
         }
       }
     }
   } by {
-    group.members_match(lines, lines.size, from)
+    group.members_match(lines, lines.size, m2.line)
     prove every at, event in group.events {
-      gives_speed(lines, from, event) == (group.m2_lines.size == 1 or at == turn)
+      gives_speed(lines, m2.line, event.line) == (group.m2s.size == 1 or at == turn)
     }
   }
 }
