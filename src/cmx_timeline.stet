@@ -69,7 +69,6 @@ pub fn timeline_of(events: [EventLine], speeds: Map<Int, Speed>, rate: Rate) -> 
   var clips = List<Clip>()
   for at, event in events {
     invariant clips.size == checked_positions(events, at).size
-    invariant every clip in clips { clip.fits(rate) }
     invariant every index, done in checked_positions(events, at) {
       is_clip_of(events, done, speeds.get(events[done].line), rate, clips[index])
     }

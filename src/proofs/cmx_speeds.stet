@@ -89,13 +89,8 @@ proof fn gives_speed_by_position(
   event_line = events[at].line
   if event_line >= m2_line { return }
   m2_lines = above.map(m2 => m2.line)
-  prove every line: Int { m2_lines.has(line) == has_m2_on(above, line) }
-  count_is_size(m2_lines, m2_line, other => share_a_match(lines, m2_line, other))
   event_lines = events[..at].map(event => event.line)
-  prove every line: Int {
-    event_lines.has(line) == (line < event_line and has_event_on(events, line))
-  }
-
+  count_is_size(m2_lines, m2_line, other => share_a_match(lines, m2_line, other))
   count_is_size(event_lines, event_line, other => matches(lines, m2_line, other))
 }
 
@@ -118,6 +113,8 @@ proof fn Group.serves_in_order(self, lines: [Line], turn: Int, at: Int) {
 
   m2_line = @m2s[turn].line
   @members_match(lines, lines.size, m2_line)
+
+  // Of several M2 lines, none is lone, so each goes by its position.
   prove if @m2s.size > 1 {
     share_a_match(lines, m2_line, @m2s[0].line) and share_a_match(lines, m2_line, @m2s[1].line)
   }
