@@ -37,14 +37,7 @@
 - A CMX line may be indented, whatever its kind. Its keywords, `BL` and `BLACK` are in capitals.
 - `1` and `001` are the same number in a CMX list, for blends and for `M2`. The report shows each as
   it's written.
-
-### Speeds
-- `299.7` is a whole number of tenths, so it's divided by the labels per second, even at 29.97.
 - A SPEED has a digit on both sides of any point, and no plus sign.
-- The rules for which line an `M2` serves count black and sound lines like any other. An event line
-  below the last `M2` for its run, reel and SOURCE-IN has no speed.
-- The limit of 12 hours on a shot and its tail handle together applies only to a checked line that
-  has a speed.
 
 ### Which mistake is shown
 - A run stops at the first mistake that it finds, and then prints no report. A file's first byte
